@@ -1,0 +1,21 @@
+# Notes
+
+## Open questions
+- **Is a hop that's longer than the horizon allows refused, or judged at the capped angle?** It's
+  refused, since its ray would have to leave below the horizon. Otherwise one hop could reach the
+  whole earth.
+- **Where does the skip zone end, when the layer is patchy?** At the first landing on each bearing.
+  A hole beyond that is unreachable, and so is all of a bearing on which nothing ever lands.
+- **Do the hops of one path have to be equally long?** Here they are, as in the usual hand method.
+  Each is judged by the layer above its own midpoint.
+
+## Rules that must always hold
+1. No ray meets the layer at a wider angle than one that left along the horizon.
+2. I'm never shown a hop unless my frequency is at most the critical frequency there, times the
+   secant of that capped angle.
+3. No place is shown with more hops than I allowed, and each is shown with the fewest that work.
+4. Each hop count has exactly one color, which no other count, the skip zone or an unreachable area
+   shares.
+5. The file's header states its width and height, and exactly three bytes per pixel follow it.
+6. The skip distance that's printed is where the signal first comes down, and the map agrees.
+7. The same options and seed always give me the same map.
