@@ -1,0 +1,34 @@
+// One hop: up from the ground, off the layer as if it were a mirror, and down again.
+import math { pi }
+import ./earth { radius_km }
+
+// The layer above one place.
+pub data Patch { critical_mhz: F64, height_km: F64 }
+
+// The angle of incidence, in radians from the vertical, of a ray that leaves along the horizon.
+// Since the layer curves with the earth, no ray from the ground meets it at a wider angle.
+fn incidence_cap(height_km: F64) -> F64 { (radius_km / (radius_km + height_km)).asin() }
+
+// The ground that's covered by a ray that leaves along the horizon.
+pub fn longest_km(height_km: F64) -> F64 { 2.0 * radius_km * (pi / 2.0 - incidence_cap(height_km)) }
+
+// The angle of incidence, in radians from the vertical, at the middle of a hop of this length.
+fn incidence(height_km: F64, length_km: F64) -> F64 {
+  claim not (result > incidence_cap(height_km))
+
+  half_arc = length_km / (2.0 * radius_km)
+  across = radius_km * half_arc.sin()
+  up = height_km + radius_km * (1.0 - half_arc.cos())
+  min(across.atan2(up), incidence_cap(height_km))
+}
+
+// Whether the patch above a hop's midpoint returns this frequency to the hop's far end.
+pub fn is_usable(frequency_mhz: F64, patch: Patch, length_km: F64) -> Bool {
+  spec angle = incidence(patch.height_km, length_km)
+  spec obeys_secant_law = frequency_mhz <= patch.critical_mhz / angle.cos()
+  claim result == (obeys_secant_law and length_km <= longest_km(patch.height_km))
+
+  // Capping the angle isn't enough: a longer hop's ray would have to pass through the ground.
+  length_km <= longest_km(patch.height_km)
+    and frequency_mhz <= patch.critical_mhz / incidence(patch.height_km, length_km).cos()
+}
