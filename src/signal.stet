@@ -1,0 +1,44 @@
+// Where a signal comes down, along one route from the transmitter.
+import ./earth { Route }
+import ./hop
+import ./layer { Layer }
+
+// There's a color for each of these counts.
+pub const most_hops = 12
+pub type Hops = Int where 1 <= it <= most_hops, "must be from 1 to 12"
+
+pub data Signal { frequency_mhz: F64, layer: Layer }
+
+// Whether the layer returns hop number `index`, from 0, when each hop is `length_km` long.
+fn Signal.makes_hop(self, route: Route, length_km: F64, index: Int) -> Bool {
+  midpoint = route.place_at((F64(index) + 0.5) * length_km)
+  hop.is_usable(@frequency_mhz, @layer.above(midpoint), length_km)
+}
+
+// Whether the signal covers the distance in exactly this many equal hops.
+fn Signal.lands(self, route: Route, distance_km: F64, hops: Hops) -> Bool {
+  claim result == every index in 0..hops { @makes_hop(route, distance_km / F64(hops), index) }
+
+  length_km = distance_km / F64(hops)
+  for index in 0..hops {
+    if not @makes_hop(route, length_km, index) { return false }
+  }
+
+  true
+}
+
+// Returns none if no count up to `max_hops` lands at this distance.
+pub fn Signal.fewest_hops(self, route: Route, distance_km: F64, max_hops: Hops) -> Hops? {
+  claim if result is some(hops) { hops <= max_hops and @lands(route, distance_km, hops) }
+  claim every hops: Hops {
+    if hops <= max_hops and @lands(route, distance_km, hops) {
+      result is some(fewest) and fewest <= hops
+    }
+  }
+
+  for hops in 1..=max_hops {
+    if @lands(route, distance_km, hops) { return hops }
+  }
+
+  none
+}

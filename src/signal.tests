@@ -1,0 +1,67 @@
+import ./earth { Latitude, Longitude, Site }
+
+fn smooth(frequency_mhz: F64) -> Signal {
+  Signal { frequency_mhz, layer: Layer(7.0, 300.0, 0.0, 0) }
+}
+
+fn eastward() -> Route { Site(0.0, 0.0).route(90.0) }
+
+test "under a smooth layer, each 3,836 km takes another hop" {
+  signal = smooth(14.0)
+  expect signal.fewest_hops(eastward(), 500.0, 12) is none
+  expect signal.fewest_hops(eastward(), 3800.0, 12) == 1
+  expect signal.fewest_hops(eastward(), 3900.0, 12) == 2
+  expect signal.fewest_hops(eastward(), 7700.0, 12) == 3
+  expect signal.fewest_hops(eastward(), 20_000.0, 12) == 6
+}
+
+test "a place that needs one hop too many isn't reached" {
+  expect smooth(14.0).fewest_hops(eastward(), 7700.0, 3) == 3
+  expect smooth(14.0).fewest_hops(eastward(), 7700.0, 2) is none
+}
+
+test "near the highest frequency, there's a gap between one hop and two" {
+  expect smooth(22.0).fewest_hops(eastward(), 3500.0, 12) == 1
+  expect smooth(22.0).fewest_hops(eastward(), 4500.0, 12) is none
+  expect smooth(22.0).fewest_hops(eastward(), 6000.0, 12) == 2
+}
+
+// Works out a path along the equator from straight lines in its plane, with no angle of incidence.
+fn model_lands(signal: Signal, distance_km: F64, hops: Int) -> Bool {
+  arc = distance_km / 6371.0 / F64(hops)
+  for index in 0..hops {
+    start = Site(0.0, (arc * F64(index)).to_degrees()).place
+    middle = Site(0.0, (arc * (F64(index) + 0.5)).to_degrees()).place
+    patch = signal.layer.above(middle)
+    ray = middle.scale(6371.0 + patch.height_km) - start.scale(6371.0)
+    if ray.dot(start) < 0.0 { return false }
+    if signal.frequency_mhz * ray.dot(middle) / ray.length() > patch.critical_mhz { return false }
+  }
+
+  true
+}
+
+type Megahertz = Int where 3 <= it <= 30
+
+test "under a lumpy layer, the count matches a model" (
+  seed: u64,
+  frequency: Megahertz,
+  max_hops: Hops,
+) {
+  signal = Signal { frequency_mhz: F64(frequency), layer: Layer(7.0, 300.0, 0.7, seed) }
+  counts = List.filled_by(max_hops, i => i + 1)
+  for distance in 0..=20_000 by 250 {
+    expected = counts.first_where(hops => model_lands(signal, F64(distance), hops))
+    expect signal.fewest_hops(eastward(), F64(distance), max_hops) == expected
+  }
+}
+
+test "a path works the same from either end" (seed: u64, frequency: Megahertz) {
+  signal = Signal { frequency_mhz: F64(frequency), layer: Layer(7.0, 300.0, 0.7, seed) }
+  for degrees in 5..180 by 10 {
+    distance_km = F64(degrees).to_radians() * 6371.0
+    back = Site(0.0, F64(degrees)).route(270.0)
+    expect signal.fewest_hops(eastward(), distance_km, 12)
+      == signal.fewest_hops(back, distance_km, 12)
+  }
+}
