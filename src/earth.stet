@@ -4,6 +4,7 @@ import vectors { Vec3, vec3 }
 
 pub const radius_km = 6371.0
 pub const antipode_km = pi * radius_km
+pub const antipode_whole_km = 20_016  // This is rounded up.
 
 pub type Latitude = F64 where -90.0 <= it <= 90.0, "must be from -90 to 90"
 pub type Longitude = F64 where -180.0 <= it <= 180.0, "must be from -180 to 180"

@@ -45,3 +45,6 @@ pub fn Layer.above(self, place: earth.Place) -> Patch {
     height_km: @mean.height_km * (1.0 + height_swing),
   }
 }
+
+// The layer is nowhere higher than this.
+pub fn Layer.ceiling_km(self) -> F64 { @mean.height_km * (1.0 + @lumpiness / 2.0) }

@@ -42,3 +42,25 @@ pub fn Signal.fewest_hops(self, route: Route, distance_km: F64, max_hops: Hops) 
 
   none
 }
+
+// No single hop is longer than this.
+pub fn Signal.hop_limit_km(self) -> Int {
+  hop.longest_km(@layer.ceiling_km()).ceil().to_int(0, earth.antipode_whole_km)
+    else panic("a hop covers less than half of the earth")
+}
+
+// Returns the first whole kilometer at which the signal comes down, or none if it never does.
+// Only single hops are tried, since a longer path's first hop has already landed. Under a lumpy
+// layer, landings come and go with distance, so a bisection could miss the first.
+pub fn Signal.skip_km(self, route: Route) -> Int? {
+  claim if result is some(km) { km >= 0 and @lands(route, F64(km), 1) }
+  claim every km in 0..=@hop_limit_km() {
+    if @lands(route, F64(km), 1) { result is some(first) and first <= km }
+  }
+
+  for km in 0..=@hop_limit_km() {
+    if @lands(route, F64(km), 1) { return km }
+  }
+
+  none
+}

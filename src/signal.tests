@@ -1,4 +1,4 @@
-import ./earth { Latitude, Longitude, Site }
+import ./earth { Site }
 
 fn smooth(frequency_mhz: F64) -> Signal {
   Signal { frequency_mhz, layer: Layer(7.0, 300.0, 0.0, 0) }
@@ -63,5 +63,42 @@ test "a path works the same from either end" (seed: u64, frequency: Megahertz) {
     back = Site(0.0, F64(degrees)).route(270.0)
     expect signal.fewest_hops(eastward(), distance_km, 12)
       == signal.fewest_hops(back, distance_km, 12)
+  }
+}
+
+test "at or below the critical frequency, there's no skip zone" {
+  expect smooth(each(0.1, 7.0)).skip_km(eastward()) == 0
+}
+
+test "above the limit for a ray along the horizon, nothing lands" {
+  expect smooth(23.6).skip_km(eastward()) is not none
+  expect smooth(23.61).skip_km(eastward()) is none
+}
+
+test "a smooth layer's skip distance is the textbook's, rounded up" {
+  frequency_mhz = F64(each(8..=23))
+  angle = (7.0 / frequency_mhz).acos()
+  exact_km = 2.0 * 6371.0 * ((6671.0 / 6371.0 * angle.sin()).asin() - angle)
+  expect smooth(frequency_mhz).skip_km(eastward()) == exact_km.ceil().to_int()
+}
+
+test "the skip distance is the model's first landing, by any number of hops" {
+  frequency_mhz = each(6.0, 14.0, 22.0, 26.0)
+  signal = Signal { frequency_mhz, layer: Layer(7.0, 300.0, 1.0, u64(each(0..6))) }
+  var first: Int? = none
+  for km in 0..=8000 {
+    if [1, 2, 3].any(hops => model_lands(signal, F64(km), hops)) {
+      first = km
+      break
+    }
+  }
+
+  expect signal.skip_km(eastward()) == first
+}
+
+test "no hop lands beyond the limit of the search" (seed: u64, height_km: layer.Positive) {
+  signal = Signal { frequency_mhz: 0.001, layer: Layer(7.0, height_km, 1.0, seed) }
+  for km in signal.hop_limit_km() + 1..=20_015 by 100 {
+    expect not signal.lands(eastward(), F64(km), 1)
   }
 }
