@@ -1,0 +1,90 @@
+// The map of where a signal is heard. It's azimuthal equidistant: the transmitter is at the center,
+// north is up, and each pixel's bearing and distance from the center are true.
+import math { tau }
+import parallel
+import ./earth { Site }
+import ./palette { Zone }
+import ./ppm { Image, Side }
+import ./signal { Hops, Signal }
+
+pub type Range = Int
+  where 1 <= it <= earth.antipode_whole_km, "must be from 1 to 20016, the antipode"
+
+// `range_km` is the distance from the center to the nearest edge.
+pub data View { width: Side, height: Side, range_km: Range }
+
+pub fn View.km_per_pixel(self) -> F64 { 2.0 * F64(@range_km) / F64(min(@width, @height)) }
+
+// A place's bearing in degrees, and its distance, from the transmitter.
+data Polar { bearing: F64, distance_km: F64 }
+
+fn View.center_of(self, column: Int, row: Int) -> Polar {
+  east = F64(column) + 0.5 - F64(@width) / 2.0
+  north = F64(@height) / 2.0 - F64(row) - 0.5
+  Polar {
+    bearing: east.atan2(north).to_degrees(),
+    distance_km: east.hypot(north) * @km_per_pixel(),
+  }
+}
+
+// The skip distance on evenly spaced bearings, from north. Searching each pixel's own bearing would
+// take thousands of times as long as finding its hops.
+type Outline { skips_km: List<Int?> } where skips_km.size > 0
+
+// The bearings are at most a pixel apart wherever a skip zone could show, and include the eight
+// that are printed.
+fn Outline.new(signal: Signal, transmitter: Site, view: View) -> Outline {
+  corner = F64(view.width).hypot(F64(view.height)) / 2.0
+  radius = min(F64(signal.hop_limit_km()) / view.km_per_pixel(), corner)
+  circumference = (tau * radius).to_int() else panic("the radius is within the map")
+  count = (circumference + 1).round_up(8)
+  Outline {
+    skips_km: parallel.filled_by(
+      count,
+      i => signal.skip_km(transmitter.route(360.0 * F64(i) / F64(count))),
+    ),
+  }
+}
+
+// Between two bearings, either one will do, so that no sliver is left beside the first landing.
+fn Outline.contains(self, place: Polar) -> Bool {
+  position = place.bearing * F64(@skips_km.size) / 360.0
+  [position.floor(), position.ceil()].any(nearby => {
+    index = nearby.to_int() else panic("a bearing is finite")
+    @skips_km[index.floor_mod(@skips_km.size)] is some(km) and place.distance_km < F64(km)
+  })
+}
+
+data Survey { signal: Signal, transmitter: Site, max_hops: Hops, outline: Outline }
+
+fn Survey.zone_at(self, place: Polar) -> Zone {
+  spec fewest = @signal.fewest_hops(@transmitter.route(place.bearing), place.distance_km, @max_hops)
+  claim if result is :reached(hops) { hops <= @max_hops and fewest == hops }
+  claim if result is :skip | :unreachable { fewest is none }
+  claim (result is :off_globe) == (place.distance_km > earth.antipode_km)
+
+  if place.distance_km > earth.antipode_km { return :off_globe }
+  route = @transmitter.route(place.bearing)
+  match @signal.fewest_hops(route, place.distance_km, @max_hops) {
+    some(hops) => :reached(hops)
+    none => if @outline.contains(place) { :skip } else { :unreachable }
+  }
+}
+
+pub fn draw(signal: Signal, transmitter: Site, max_hops: Hops, view: View) -> Image {
+  claim result.width == view.width and result.height == view.height
+
+  // No pixel has the color of a count that the user didn't allow.
+  claim every color in result.pixels {
+    every hops: Hops {
+      if color == palette.swatch(:reached(hops)).color { hops <= max_hops }
+    }
+  }
+
+  survey = Survey { signal, transmitter, max_hops, outline: Outline(signal, transmitter, view) }
+  pixels = parallel.filled_by(view.width * view.height, i => {
+    palette.swatch(survey.zone_at(view.center_of(i % view.width, i / view.width))).color
+  })
+
+  Image { width: view.width, height: view.height, pixels }
+}

@@ -1,0 +1,89 @@
+import ./layer { Layer }
+import ./ppm { Color }
+
+fn signal_at(frequency_mhz: F64, lumpiness: layer.Lumpiness = 0.0, seed: u64 = 0) -> Signal {
+  Signal { frequency_mhz, layer: Layer(7.0, 300.0, lumpiness, seed) }
+}
+
+fn berlin() -> Site { Site(52.5, 13.4) }
+
+fn color_of(zone: Zone) -> Color { palette.swatch(zone).color }
+
+// Draws one row of pixels that are 1,000 km apart, and spells it from the transmitter eastward.
+fn eastward_strip(signal: Signal, max_hops: Hops) -> Text {
+  image = draw(signal, berlin(), max_hops, View { width: 45, height: 1, range_km: 500 })
+  var marks: Map<Color, Text> = Map.of_pairs([
+    (color_of(:skip), "s"),
+    (color_of(:unreachable), "."),
+    (color_of(:off_globe), "#"),
+  ])
+  for hops in 1..=9 { marks[color_of(:reached(hops))] = "{hops}" }
+  image.pixels[22..].map(color => marks.get(color) else "?").join("")
+}
+
+test "a smooth layer makes rings" {
+  expect eastward_strip(signal_at(5.0), 12) == "111122223333444455556##"
+  expect eastward_strip(signal_at(14.0), 3) == "ss1122223333.........##"
+}
+
+test "the gap after the first landing is unreachable, and isn't skip zone" {
+  expect eastward_strip(signal_at(22.0), 3) == "sss1..223333.........##"
+}
+
+test "a signal that never comes down has no skip zone" {
+  expect eastward_strip(signal_at(30.0), 12) == ".....................##"
+}
+
+test "north is up, east is right, and the range is to the nearest edge" {
+  view = View { width: 9, height: 5, range_km: 250 }
+  expect view.center_of(4, 2).distance_km == 0.0
+  expect view.center_of(4, 0) == Polar { bearing: 0.0, distance_km: 200.0 }
+  expect view.center_of(8, 2) == Polar { bearing: 90.0, distance_km: 400.0 }
+  expect view.center_of(4, 3) == Polar { bearing: 180.0, distance_km: 100.0 }
+  expect view.center_of(3, 2) == Polar { bearing: -90.0, distance_km: 100.0 }
+}
+
+test "on the eight bearings, the map agrees with the skip distance and the hop count" {
+  signal = signal_at(each(7.0, 14.0, 24.0), 0.8, u64(each(1, 2)))
+  image = draw(signal, berlin(), 2, View { width: 51, height: 41, range_km: 4100 })
+  steps = [(0, -1), (1, -1), (1, 0), (1, 1), (0, 1), (-1, 1), (-1, 0), (-1, -1)]
+  for point, (right, down) in steps {
+    route = berlin().route(45.0 * F64(point))
+    skip_km = signal.skip_km(route)
+    for step in 1..=20 {
+      distance_km = 200.0 * F64(step) * F64(right).hypot(F64(down))
+      expected: Zone = if skip_km is some(km) and distance_km < F64(km) {
+        :skip
+      } else if signal.fewest_hops(route, distance_km, 2) is some(hops) {
+        :reached(hops)
+      } else {
+        :unreachable
+      }
+
+      expect image.pixels[(20 + down * step) * 51 + 25 + right * step] == color_of(expected)
+    }
+  }
+}
+
+test "the skip zone meets the first landing with no unreachable specks" {
+  view = View { width: 80, height: 80, range_km: 1800 }
+  image = draw(signal_at(12.0, 0.4, u64(each(1..4))), berlin(), 1, view)
+  expect Set.of(image.pixels) == Set.of([color_of(:skip), color_of(:reached(1))])
+}
+
+type TinySide = Int where 1 <= it <= 2
+
+test "any numbers that the command accepts make a map" (
+  frequency_mhz: layer.Positive,
+  critical_mhz: layer.Positive,
+  height_km: layer.Positive,
+  lumpiness: layer.Lumpiness,
+  latitude: earth.Latitude,
+  width: TinySide,
+  height: TinySide,
+  range_km: Range,
+) {
+  signal = Signal { frequency_mhz, layer: Layer(critical_mhz, height_km, lumpiness, 1) }
+  image = draw(signal, Site(latitude, 180.0), 12, View { width, height, range_km })
+  expect image.pixels.size == width * height
+}
