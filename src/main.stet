@@ -1,20 +1,44 @@
 // The skipmap command. This is the only module that reads or writes anything.
 import cli
 import io
+import ./coverage { Range, View }
 import ./earth { Latitude, Longitude, Site }
 import ./layer { Layer, Lumpiness, Positive }
+import ./ppm { Side }
 import ./report
-import ./signal { Signal }
+import ./signal { Hops, Signal }
 
-// Prints a shortwave signal's skip distance along eight bearings, under a patchy F2 layer.
+// A map's size in pixels, written as 800x600, or as 800 for a square.
+data MapSize { width: Side, height: Side }
+
+MapSize is Shown {
+  fn text(self) -> Text { "{@width}x{@height}" }
+}
+
+MapSize is FromText {
+  misfit = "must be like 800 or 800x600, with each side from 1 to 1000000"
+
+  fn read(text: Str) -> MapSize? {
+    (width, height) = text.cut('x')
+    MapSize { width: try parse_side(width), height: try parse_side(height else width) }
+  }
+}
+
+fn parse_side(text: Str) -> Side? { Side.of(try text.parse_digits(10)) }
+
+// Maps where a shortwave signal comes down under a patchy F2 layer, and prints its skip distances.
 data Options {
-  latitude: Latitude,              // the transmitter's latitude, negative for south
-  longitude: Longitude,            // its longitude, negative for west
-  frequency: Positive,             // its frequency
-  critical: Positive = 7.0,        // the layer's mean critical frequency, foF2
+  latitude: Latitude,  // the transmitter's latitude, negative for south
+  longitude: Longitude,  // its longitude, negative for west
+  frequency: Positive,  // its frequency
+  critical: Positive = 7.0,  // the layer's mean critical frequency, foF2
   layer_height: Positive = 300.0,  // the layer's mean height
-  lumpiness: Lumpiness = 0.4,      // from 0 for a smooth layer to 1 for a wild one
-  seed: u64 = 1,                   // chooses the pattern of lumps
+  lumpiness: Lumpiness = 0.6,  // from 0 for a smooth layer to 1 for a wild one
+  seed: u64 = 1,  // chooses the pattern of lumps
+  max_hops: Hops = 4,  // the most hops that a path may take
+  size: MapSize = MapSize { width: 800, height: 800 },  // the map's size in pixels
+  range: Range = 10_000,  // from the transmitter to the map's nearest edge
+  out: cli.File,  // the PPM image to write
 }
 
 Options is cli.Cli {
@@ -23,7 +47,10 @@ Options is cli.Cli {
   frequency as "-f --frequency MHZ",
   critical as "--critical MHZ",
   layer_height as "--layer-height KM",
-  lumpiness as "--lumpiness AMOUNT"
+  lumpiness as "--lumpiness AMOUNT",
+  size as "--size WxH",
+  range as "--range KM",
+  out as "-o --out FILE"
 }
 
 fn main() -> u8 {
@@ -32,6 +59,12 @@ fn main() -> u8 {
   signal = Signal {
     frequency_mhz: options.frequency,
     layer: Layer(options.critical, options.layer_height, options.lumpiness, options.seed),
+  }
+
+  view = View { width: options.size.width, height: options.size.height, range_km: options.range }
+  image = coverage.draw(signal, transmitter, options.max_hops, view)
+  io.save(options.out.path(), image.encode()) catch e {
+    return io.report(1, "skipmap: couldn't save the map: {e}")
   }
 
   io.write_stdout(report.skip_table(signal, transmitter)) catch e {

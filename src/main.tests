@@ -1,11 +1,11 @@
 // These tests run the real main on a simulated machine.
-import server/scenarios { CommandResult, run_command }
+import server/scenarios { CommandResult, check_all_or_nothing, read_file_bytes, run_command }
 
 fn with_tool(scene: fn()) { scenarios.run(main, autostart: false, scene) }
 
 // The part of the output that gives each bearing's skip distance.
 fn skip_column(arguments: Str) -> List<Text> {
-  run = run_command(arguments)
+  run = run_command("{arguments} --size 1 -o map.ppm")
   expect run.exit_code == 0 and run.stderr == ""
   run.stdout.lines()[1..9].map(line => "{line[6..].trim()}")
 }
@@ -24,7 +24,7 @@ test "a smooth layer has the same skip distance on all eight bearings" with scen
 
     """
   with_tool(() => {
-    expect run_command("--lat -33.9 --lon -70.6 -f 14 --lumpiness 0")
+    expect run_command("--lat -33.9 --lon -70.6 -f 14 --lumpiness 0 --size 1 -o map.ppm")
       == CommandResult { stdout: table }
   })
 }
@@ -57,9 +57,61 @@ test "a value that's out of range is refused, by its option's name" with scenari
     ("--lat 0 --lon 0 -f 14 --critical -1", "--critical: must be above 0"),
     ("--lat 0 --lon 0 -f 14 --layer-height 0", "--layer-height: must be above 0"),
     ("--lat 0 --lon 0 -f 14 --lumpiness 1.1", "--lumpiness: must be from 0 to 1"),
+    ("--lat 0 --lon 0 -f 14 --max-hops 0", "--max-hops: must be from 1 to 12"),
+    ("--lat 0 --lon 0 -f 14 --max-hops 13", "--max-hops: must be from 1 to 12"),
+    ("--lat 0 --lon 0 -f 14 --range 20017", "--range: must be from 1 to 20016, the antipode"),
   )
   with_tool(() => {
-    expect run_command(arguments)
+    expect run_command("{arguments} -o map.ppm")
       == CommandResult { exit_code: 2, stderr: "skipmap: {complaint} (see --help)\n" }
+    expect read_file_bytes("map.ppm") is none
+  })
+}
+
+test "a size is one side or two" {
+  expect MapSize.read("640x480") == MapSize { width: 640, height: 480 }
+  expect MapSize.read("7") == MapSize { width: 7, height: 7 }
+  expect MapSize.read(each("", "0", "5x", "x5", "5x0", "5x5x5", "-5", "1.5", "1000001")) is none
+}
+
+fn saved_map(arguments: Str) -> List<u8> {
+  expect run_command("{arguments} -o map.ppm").exit_code == 0
+  read_file_bytes("map.ppm") else panic("the map wasn't saved")
+}
+
+test "the file is its header and then three bytes for each pixel" with scenarios {
+  // The pixels are 2,000 km apart.
+  red: [u8; 3] = [190, 50, 55]
+  yellow: [u8; 3] = [250, 215, 80]
+  green: [u8; 3] = [120, 200, 100]
+  gray: [u8; 3] = [42, 47, 62]
+  with_tool(() => {
+    expect saved_map("--lat 0 --lon 0 -f 14 --lumpiness 0 --max-hops 2 --size 9x1 --range 1000")
+      == concat(["P6\n9 1\n255\n", gray, green, green, yellow, red, yellow, green, green, gray])
+  })
+}
+
+test "the same options give the same map, and another seed or place gives another" with scenarios {
+  with_tool(() => {
+    first = saved_map("--lat 52 --lon 13 -f 18 --size 16 --seed 1")
+    expect saved_map("--lat 52 --lon 13 -f 18 --size 16 --seed 1") == first
+    expect saved_map("--lat 52 --lon 13 -f 18 --size 16 --seed 2") != first
+    expect saved_map("--lat 52 --lon 90 -f 18 --size 16 --seed 1") != first
+  })
+}
+
+test "a map that can't be saved is reported" with scenarios {
+  with_tool(() => {
+    expect run_command("--lat 0 --lon 0 -f 7 --size 1 -o missing/map.ppm") == CommandResult {
+      exit_code: 1,
+      stderr: "skipmap: couldn't save the map: \"missing/map.ppm\": no such file or folder\n",
+    }
+  })
+}
+
+test "whatever fails, the file is the old map or the new one" with scenarios {
+  with_tool(() => {
+    _ = saved_map("--lat 0 --lon 0 -f 1 --size 2")
+    check_all_or_nothing("--lat 0 --lon 0 -f 1 --size 3 -o map.ppm")
   })
 }

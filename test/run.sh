@@ -2,10 +2,37 @@
 # Tests the output and exit codes of the built program, $PROGRAM. It runs in an empty folder.
 set -eu
 
-"$PROGRAM" --lat 52 --lon 13 -f 14 --lumpiness 0 > out
-test "$(grep -c ' 1127 km$' out)" = 8
+expect_exit() {
+  expected=$1
+  shift
+  code=0
+  "$PROGRAM" --lat 52 --lon 13 "$@" > out 2> err || code=$?
+  [ "$code" = "$expected" ] || { echo "$*: exit code $code, not $expected: $(cat err)"; exit 1; }
+}
 
-code=0
-"$PROGRAM" --lat 52 --lon 13 -f nan 2> err || code=$?
-test "$code" = 2
-grep -q -- --frequency err
+expect_ppm() {
+  printf 'P6\n%s %s\n255\n' "$2" "$3" > header
+  head -n 3 "$1" | cmp - header
+  test "$(wc -c < "$1")" -eq $(($(wc -c < header) + 3 * $2 * $3))
+}
+
+expect_exit 0 -f 14 --lumpiness 0 -o smooth.ppm
+test "$(grep -c ' 1127 km$' out)" = 8
+expect_ppm smooth.ppm 800 800
+
+# The work is spread over threads, which mustn't change the picture.
+expect_exit 0 -f 18.1 -o first.ppm
+expect_exit 0 -f 18.1 -o second.ppm
+cmp first.ppm second.ppm
+
+# A poster of the whole earth, and the widest and tallest maps.
+expect_exit 0 -f 21.2 --max-hops 12 --range 20016 --size 3000x2000 -o poster.ppm
+expect_ppm poster.ppm 3000 2000
+expect_exit 0 -f 14 --range 1 --size 1000000x1 -o wide.ppm
+expect_ppm wide.ppm 1000000 1
+expect_exit 0 -f 14 --size 1x1000000 -o tall.ppm
+expect_ppm tall.ppm 1 1000000
+
+expect_exit 2 -f nan -o refused.ppm
+expect_exit 2 -f 14 --size 5x0 -o refused.ppm
+test ! -e refused.ppm
