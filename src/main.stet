@@ -53,6 +53,13 @@ Options is cli.Cli {
   out as "-o --out FILE"
 }
 
+// Nothing may follow an image's pixels, so if it goes to standard output, the text can't.
+fn deliver(out: Path, image: [u8], text: Str) {
+  is_piped = io.is_same_file(out, "/dev/stdout")
+  io.save_or_print(out, add => add(image))
+  if is_piped { io.print_error(text.trim_end()) } else { io.write_stdout(text) }
+}
+
 fn main() -> u8 {
   options = cli.read<Options>("skipmap") catch e { return cli.report(e) }
   transmitter = Site(options.latitude, options.longitude)
@@ -63,12 +70,8 @@ fn main() -> u8 {
 
   view = View { width: options.size.width, height: options.size.height, range_km: options.range }
   image = coverage.draw(signal, transmitter, options.max_hops, view)
-  io.save(options.out.path(), image.encode()) catch e {
-    return io.report(1, "skipmap: couldn't save the map: {e}")
-  }
-
-  io.write_stdout(report.skip_table(signal, transmitter)) catch e {
-    return io.report(1, "skipmap: couldn't print the skip distances: {e}")
+  deliver(options.out.path(), image.encode(), report.skip_table(signal, transmitter)) catch e {
+    return io.report(1, "skipmap: {e}")
   }
 
   0

@@ -104,7 +104,7 @@ test "a map that can't be saved is reported" with scenarios {
   with_tool(() => {
     expect run_command("--lat 0 --lon 0 -f 7 --size 1 -o missing/map.ppm") == CommandResult {
       exit_code: 1,
-      stderr: "skipmap: couldn't save the map: \"missing/map.ppm\": no such file or folder\n",
+      stderr: "skipmap: \"missing/map.ppm\": no such file or folder\n",
     }
   })
 }

@@ -36,3 +36,10 @@ expect_ppm tall.ppm 1 1000000
 expect_exit 2 -f nan -o refused.ppm
 expect_exit 2 -f 14 --size 5x0 -o refused.ppm
 test ! -e refused.ppm
+
+# If the image goes to standard output, as a file or a pipe, the text mustn't follow it there.
+expect_exit 0 -f 14 --size 3x2 -o /dev/stdout
+expect_ppm out 3 2
+grep -q 'Skip distance' err
+"$PROGRAM" --lat 52 --lon 13 -f 14 --size 3x2 -o /dev/stdout 2> err | cat > piped.ppm
+cmp out piped.ppm
