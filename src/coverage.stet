@@ -31,11 +31,11 @@ fn View.center_of(self, column: Int, row: Int) -> Polar {
 // take thousands of times as long as finding its hops.
 type Outline { skips_km: List<Int?> } where skips_km.size > 0
 
-// The bearings are at most a pixel apart wherever a skip zone could show, and include the eight
-// that are printed.
+// Wherever a skip zone could show, the bearings are about a pixel apart or less, or a kilometer if
+// that's more, since skip distances are no finer. They include the eight that are printed.
 fn Outline.new(signal: Signal, transmitter: Site, view: View) -> Outline {
   corner = F64(view.width).hypot(F64(view.height)) / 2.0
-  radius = min(F64(signal.hop_limit_km()) / view.km_per_pixel(), corner)
+  radius = min(F64(signal.hop_limit_km()) / max(view.km_per_pixel(), 1.0), corner)
   circumference = (tau * radius).to_int() else panic("the radius is within the map")
   count = (circumference + 1).round_up(8)
   Outline {

@@ -87,3 +87,8 @@ test "any numbers that the command accepts make a map" (
   image = draw(signal, Site(latitude, 180.0), 12, View { width, height, range_km })
   expect image.pixels.size == width * height
 }
+
+test "a huge map traces no more than one bearing for each kilometer around the longest hop" {
+  view = View { width: 1_000_000, height: 1_000_000, range_km: 10_000 }
+  expect Outline(signal_at(5.0), berlin(), view).skips_km.size == 24_104
+}
