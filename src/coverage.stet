@@ -27,6 +27,8 @@ fn View.center_of(self, column: Int, row: Int) -> Polar {
   }
 }
 
+pub fn View.passes_antipode(self) -> Bool { @center_of(0, 0).distance_km > earth.antipode_km }
+
 // The skip distance on evenly spaced bearings, from north. Searching each pixel's own bearing would
 // take thousands of times as long as finding its hops.
 type Outline { skips_km: List<Int?> } where skips_km.size > 0

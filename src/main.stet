@@ -70,9 +70,8 @@ fn main() -> u8 {
 
   view = View { width: options.size.width, height: options.size.height, range_km: options.range }
   image = coverage.draw(signal, transmitter, options.max_hops, view)
-  deliver(options.out.path(), image.encode(), report.skip_table(signal, transmitter)) catch e {
-    return io.report(1, "skipmap: {e}")
-  }
+  text = "{report.skip_table(signal, transmitter)}\n{report.legend(view, options.max_hops)}"
+  deliver(options.out.path(), image.encode(), text) catch e { return io.report(1, "skipmap: {e}") }
 
   0
 }

@@ -11,7 +11,7 @@ fn skip_column(arguments: Str) -> List<Text> {
 }
 
 test "a smooth layer has the same skip distance on all eight bearings" with scenarios {
-  table = """
+  printed = """
     Bearing  Skip distance
     N  000   1127 km
     NE 045   1127 km
@@ -22,10 +22,18 @@ test "a smooth layer has the same skip distance on all eight bearings" with scen
     W  270   1127 km
     NW 315   1127 km
 
+    The transmitter is at the center, north is up, and the nearest edge is 10000 km away.
+    1 hop              #fad750 yellow
+    2 hops             #78c864 green
+    3 hops             #28a0a0 teal
+    4 hops             #3c6ec8 blue
+    skip zone          #be3237 red
+    unreachable        #2a2f3e dark gray
+
     """
   with_tool(() => {
     expect run_command("--lat -33.9 --lon -70.6 -f 14 --lumpiness 0 --size 1 -o map.ppm")
-      == CommandResult { stdout: table }
+      == CommandResult { stdout: printed }
   })
 }
 

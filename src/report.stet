@@ -1,6 +1,9 @@
 // The text that's printed beside the map.
+import codec
+import ./coverage { View }
 import ./earth { Site }
-import ./signal { Signal }
+import ./palette { Zone }
+import ./signal { Hops, Signal }
 
 table Compass | label: Str | bearing: Int {
   north       | "N"        | 0
@@ -29,4 +32,36 @@ pub fn skip_table(signal: Signal, transmitter: Site) -> Text {
   }
 
   text
+}
+
+fn describe_zone(zone: Zone) -> Text {
+  match zone {
+    :reached(hops) => hops.with_noun("hop", "hops")
+    :skip => "skip zone"
+    :unreachable => "unreachable"
+    :off_globe => "past the antipode"
+  }
+}
+
+fn legend_line(zone: Zone) -> Text {
+  swatch = palette.swatch(zone)
+  hex = codec.hex([swatch.color.red, swatch.color.green, swatch.color.blue])
+  "{describe_zone(zone).pad_end(18)} #{hex} {swatch.name}\n"
+}
+
+// Gives the map's scale, and the colors that it can have.
+pub fn legend(view: View, max_hops: Hops) -> Text {
+  var text = "The transmitter is at the center, north is up, and the nearest edge is "
+  text.add("{view.range_km} km away.\n")
+  for hops in 1..=max_hops { text.add(legend_line(:reached(hops))) }
+  text.add(legend_line(:skip))
+  text.add(legend_line(:unreachable))
+  if view.passes_antipode() { text.add(legend_line(:off_globe)) }
+
+  text
+}
+
+test "the legend lists black only if the map's corners pass the antipode" {
+  expect legend(View { width: 800, height: 800, range_km: 15_000 }, 1).ends_with("#000000 black\n")
+  expect not legend(View { width: 800, height: 800, range_km: 14_000 }, 1).contains("black")
 }
