@@ -16,9 +16,9 @@ pub data View { width: Side, height: Side, range_km: Range }
 pub fn View.km_per_pixel(self) -> F64 { 2.0 * F64(@range_km) / F64(min(@width, @height)) }
 
 // A place's bearing in degrees, and its distance, from the transmitter.
-data Polar { bearing: F64, distance_km: F64 }
+pub data Polar { bearing: F64, distance_km: F64 }
 
-fn View.center_of(self, column: Int, row: Int) -> Polar {
+pub fn View.center_of(self, column: Int, row: Int) -> Polar {
   east = F64(column) + 0.5 - F64(@width) / 2.0
   north = F64(@height) / 2.0 - F64(row) - 0.5
   Polar {
@@ -63,6 +63,7 @@ fn Survey.zone_at(self, place: Polar) -> Zone {
   spec fewest = @signal.fewest_hops(@transmitter.route(place.bearing), place.distance_km, @max_hops)
   claim if result is :reached(hops) { hops <= @max_hops and fewest == hops }
   claim if result is :skip | :unreachable { fewest is none }
+  claim result is not :grid
   claim (result is :off_globe) == (place.distance_km > earth.antipode_km)
 
   if place.distance_km > earth.antipode_km { return :off_globe }

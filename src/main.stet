@@ -3,6 +3,7 @@ import cli
 import io
 import ./coverage { Range, View }
 import ./earth { Latitude, Longitude, Site }
+import ./grid
 import ./layer { Layer, Lumpiness, Positive }
 import ./ppm { Side }
 import ./report
@@ -38,6 +39,7 @@ data Options {
   max_hops: Hops = 4,  // the most hops that a path may take
   size: MapSize = MapSize { width: 800, height: 800 },  // the map's size in pixels
   range: Range = 10_000,  // from the transmitter to the map's nearest edge
+  grid: Bool,  // draw range rings and the eight bearings over the map
   out: cli.File,  // the PPM image to write
 }
 
@@ -69,8 +71,11 @@ fn main() -> u8 {
   }
 
   view = View { width: options.size.width, height: options.size.height, range_km: options.range }
-  image = coverage.draw(signal, transmitter, options.max_hops, view)
-  text = "{report.skip_table(signal, transmitter)}\n{report.legend(view, options.max_hops)}"
+  var image = coverage.draw(signal, transmitter, options.max_hops, view)
+  if options.grid { grid.overlay(edit image, view) }
+
+  legend = report.legend(view, options.max_hops, has_grid: options.grid)
+  text = "{report.skip_table(signal, transmitter)}\n{legend}"
   deliver(options.out.path(), image.encode(), text) catch e { return io.report(1, "skipmap: {e}") }
 
   0

@@ -123,3 +123,11 @@ test "whatever fails, the file is the old map or the new one" with scenarios {
     check_all_or_nothing("--lat 0 --lon 0 -f 1 --size 3 -o map.ppm")
   })
 }
+
+test "a grid is drawn and explained if it's asked for" with scenarios {
+  with_tool(() => {
+    run = run_command("--lat 0 --lon 0 -f 1 --size 1 --grid -o map.ppm")
+    expect run.stdout.ends_with("#ffffff white\nThe rings are 2000 km apart.\n")
+    expect read_file_bytes("map.ppm") == concat(["P6\n1 1\n255\n", [255, 255, 255]])
+  })
+}

@@ -7,6 +7,7 @@ pub type Zone =
   | skip         // nearer than the first landing on its bearing
   | unreachable  // anywhere else that the signal doesn't land
   | off_globe    // beyond the antipode, which a wide map's corners can be
+  | grid         // a ring or a line that's drawn over the map
 
 pub data Swatch { name: Text, color: Color }
 
@@ -32,6 +33,7 @@ pub table swatch(zone: Zone) -> Swatch {
   :skip        => rgb("red", 190, 50, 55)
   :unreachable => rgb("dark gray", 42, 47, 62)
   :off_globe   => rgb("black", 0, 0, 0)
+  :grid        => rgb("white", 255, 255, 255)
 }
 
 pub proof fn no_color_is_shared(a: Zone, b: Zone) {

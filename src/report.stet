@@ -2,6 +2,7 @@
 import codec
 import ./coverage { View }
 import ./earth { Site }
+import ./grid
 import ./palette { Zone }
 import ./signal { Hops, Signal }
 
@@ -40,6 +41,7 @@ fn describe_zone(zone: Zone) -> Text {
     :skip => "skip zone"
     :unreachable => "unreachable"
     :off_globe => "past the antipode"
+    :grid => "grid"
   }
 }
 
@@ -50,13 +52,17 @@ fn legend_line(zone: Zone) -> Text {
 }
 
 // Gives the map's scale, and the colors that it can have.
-pub fn legend(view: View, max_hops: Hops) -> Text {
+pub fn legend(view: View, max_hops: Hops, has_grid: Bool = false) -> Text {
   var text = "The transmitter is at the center, north is up, and the nearest edge is "
   text.add("{view.range_km} km away.\n")
   for hops in 1..=max_hops { text.add(legend_line(:reached(hops))) }
   text.add(legend_line(:skip))
   text.add(legend_line(:unreachable))
   if view.passes_antipode() { text.add(legend_line(:off_globe)) }
+  if has_grid {
+    text.add(legend_line(:grid))
+    text.add("The rings are {grid.ring_spacing_km(view.range_km)} km apart.\n")
+  }
 
   text
 }

@@ -1,0 +1,60 @@
+// Range rings and bearing lines, for reading distances off the map.
+import ./coverage { Range, View }
+import ./earth
+import ./palette
+import ./ppm { Image }
+
+// A round distance, which needs at most five rings to reach the map's edge.
+pub table ring_spacing_km(range_km: Range) -> Int {
+  1..=5        => 1
+  6..=50       => 10
+  51..=250     => 50
+  251..=500    => 100
+  501..=1000   => 200
+  1001..=2500  => 500
+  2501..=5000  => 1000
+  5001..=10000 => 2000
+  else         => 5000
+}
+
+fn is_on_grid(view: View, column: Int, row: Int) -> Bool {
+  distance_km = view.center_of(column, row).distance_km
+  if distance_km > earth.antipode_km { return false }
+
+  spacing_km = F64(ring_spacing_km(view.range_km))
+  ring_km = (distance_km / spacing_km).round() * spacing_km
+  is_on_ring = ring_km > 0.0 and (distance_km - ring_km).abs() <= view.km_per_pixel() / 2.0
+
+  // The lines are dashed, so that they hide less.
+  across = (column - view.width / 2).abs()
+  down = (row - view.height / 2).abs()
+  is_on_line = (across == 0 or down == 0 or across == down) and max(across, down) % 8 < 4
+  is_on_ring or is_on_line
+}
+
+pub fn overlay(edit image: Image, view: View) {
+  require image.width == view.width, image.height == view.height
+  claim image.width == view.width and image.height == view.height
+  claim every i, color in image.pixels {
+    color == (old image.pixels)[i] or color == palette.swatch(:grid).color
+  }
+
+  color = palette.swatch(:grid).color
+  for i in 0..image.pixels.size {
+    if is_on_grid(view, i % view.width, i / view.width) { image.pixels[i] = color }
+  }
+}
+
+test "the rings are at their true distances, and the lines are on the eight bearings" {
+  view = View { width: 101, height: 101, range_km: 5050 }  // A pixel is 100 km.
+  expect is_on_grid(view, 50 + 12, 50 - 16) and is_on_grid(view, 50 - 32, 50 + 24)
+  expect not is_on_grid(view, 50 + each(11, 13), 50 - 16)
+  expect is_on_grid(view, 50 + each(-9, 0, 9), 50 + each(-9, 0, 9))
+  expect not is_on_grid(view, 50 + 9, 50 + 1)
+}
+
+test "nothing is drawn past the antipode" {
+  view = View { width: 101, height: 101, range_km: 20_016 }
+  expect is_on_grid(view, 50 + 32, 50 + 32)
+  expect not is_on_grid(view, 50 + 48, 50 + 48)
+}
