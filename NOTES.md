@@ -19,3 +19,16 @@
 5. The file's header states its width and height, and exactly three bytes per pixel follow it.
 6. The skip distance that's printed is where the signal first comes down, and the map agrees.
 7. The same options and seed always give me the same map.
+
+## Other rules
+- The earth is a sphere with a radius of 6,371 km, and the layer reflects like a level mirror.
+- Signals take the short path only. What a wide map shows past the antipode is black.
+- The layer is fixed to the globe, so two transmitters with one seed are under the same sky. Its
+  large patches are about 4,000 km apart.
+- A pixel shows what happens at its center.
+- A skip distance is searched for at each whole kilometer, so it's rounded up, and a landing strip
+  that's narrower than that can be missed. It doesn't depend on the map's size or range.
+- The skip zone is traced on bearings about a pixel apart, so its edge can be a pixel off.
+- If the image goes to standard output, as with `-o /dev/stdout`, the text goes to standard error.
+- The map is built in memory, at six bytes a pixel. One that doesn't fit ends the program, with
+  code 102. A side can be at most 1,000,000 pixels, which keeps the arithmetic in range.
