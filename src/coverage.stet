@@ -29,17 +29,65 @@ pub fn View.center_of(self, column: Int, row: Int) -> Polar {
 
 pub fn View.passes_antipode(self) -> Bool { @center_of(0, 0).distance_km > earth.antipode_km }
 
+// The rules for one place, with nothing worked out ahead. The skip zone is traced on `count` evenly
+// spaced bearings.
+pub spec fn zone_by_the_rules(
+  signal: Signal,
+  transmitter: Site,
+  max_hops: Hops,
+  count: BearingCount,
+  place: Polar,
+) -> Zone {
+  if place.distance_km > earth.antipode_km { return :off_globe }
+  route = transmitter.route(place.bearing)
+  if signal.fewest_hops(route, place.distance_km, max_hops) is some(hops) { return :reached(hops) }
+
+  position = place.bearing * F64(count) / 360.0
+  is_skipped = is_skipped_on(signal, transmitter, count, position.floor(), place.distance_km)
+    or is_skipped_on(signal, transmitter, count, position.ceil(), place.distance_km)
+  if is_skipped { :skip } else { :unreachable }
+}
+
+// Whether a distance is short of the first landing, on the bearing that's `steps` from north.
+spec fn is_skipped_on(
+  signal: Signal,
+  transmitter: Site,
+  count: BearingCount,
+  steps: F64,
+  distance_km: F64,
+) -> Bool {
+  steps.to_int() is some(index)
+    and signal.skip_km(transmitter.route(360.0 * F64(index.floor_mod(count)) / F64(count)))
+      is some(km)
+    and distance_km < F64(km)
+}
+
+// A multiple of eight, so that the bearings include the ones that are printed.
+pub type BearingCount = Int where it > 0 and it % 8 == 0
+
+// Wherever a skip zone could show, the bearings are about a pixel apart or less, or a kilometer if
+// that's more, since skip distances are no finer.
+pub fn bearing_count(signal: Signal, view: View) -> BearingCount {
+  corner = F64(view.width).hypot(F64(view.height)) / 2.0
+  radius = min(F64(signal.hop_limit_km()) / max(view.km_per_pixel(), 1.0), corner)
+  circumference = (tau * radius).to_int() else panic("the radius is within the map")
+  (circumference + 1).round_up(8)
+}
+
 // The skip distance on evenly spaced bearings, from north. Searching each pixel's own bearing would
 // take thousands of times as long as finding its hops.
 type Outline { skips_km: List<Int?> } where skips_km.size > 0
 
-// Wherever a skip zone could show, the bearings are about a pixel apart or less, or a kilometer if
-// that's more, since skip distances are no finer. They include the eight that are printed.
+spec fn Outline.is_traced(self, signal: Signal, transmitter: Site, count: BearingCount) -> Bool {
+  @skips_km.size == count and every i, skip_km in @skips_km {
+    skip_km == signal.skip_km(transmitter.route(360.0 * F64(i) / F64(count)))
+  }
+}
+
 fn Outline.new(signal: Signal, transmitter: Site, view: View) -> Outline {
-  corner = F64(view.width).hypot(F64(view.height)) / 2.0
-  radius = min(F64(signal.hop_limit_km()) / max(view.km_per_pixel(), 1.0), corner)
-  circumference = (tau * radius).to_int() else panic("the radius is within the map")
-  count = (circumference + 1).round_up(8)
+  claim result.is_traced(signal, transmitter, bearing_count(signal, view))
+
+  count = bearing_count(signal, view)
   Outline {
     skips_km: parallel.filled_by(
       count,
@@ -65,6 +113,11 @@ fn Survey.zone_at(self, place: Polar) -> Zone {
   claim if result is :skip | :unreachable { fewest is none }
   claim result is not :grid
   claim (result is :off_globe) == (place.distance_km > earth.antipode_km)
+  claim every count: BearingCount {
+    if @outline.is_traced(@signal, @transmitter, count) {
+      result == zone_by_the_rules(@signal, @transmitter, @max_hops, count, place)
+    }
+  }
 
   if place.distance_km > earth.antipode_km { return :off_globe }
   route = @transmitter.route(place.bearing)
@@ -76,6 +129,13 @@ fn Survey.zone_at(self, place: Polar) -> Zone {
 
 pub fn draw(signal: Signal, transmitter: Site, max_hops: Hops, view: View) -> Image {
   claim result.width == view.width and result.height == view.height
+
+  // Each pixel shows what happens at its own center.
+  claim every i, color in result.pixels {
+    place = view.center_of(i % view.width, i / view.width)
+    zone = zone_by_the_rules(signal, transmitter, max_hops, bearing_count(signal, view), place)
+    color == palette.swatch(zone).color
+  }
 
   // No pixel has the color of a count that the user didn't allow.
   claim every color in result.pixels {

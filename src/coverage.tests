@@ -71,6 +71,46 @@ test "the skip zone meets the first landing with no unreachable specks" {
   expect Set.of(image.pixels) == Set.of([color_of(:skip), color_of(:reached(1))])
 }
 
+test "the skip zone ends at the skip distance, even if the signal lands only just past it" {
+  signal = signal_at(23.6075)  // By the textbook, this lands from 3,814.6 to 3,835.8 km.
+  outline = Outline(signal, berlin(), View { width: 1, height: 1, range_km: 10_000 })
+  survey = Survey { signal, transmitter: berlin(), max_hops: 1, outline }
+  (distance_km, zone) = each(
+    (0.0, Zone.skip),
+    (3814.5, Zone.skip),
+    (3815.0, Zone.reached(1)),
+    (3835.0, Zone.reached(1)),
+    (3836.0, Zone.unreachable),
+  )
+  expect survey.zone_at(Polar { bearing: each(0.0, -100.0), distance_km }) == zone
+}
+
+test "a traced bearing has its own skip distance, and one between two has the longer" {
+  outline = Outline { skips_km: [100, 300, none, none, 700, 200, 200, 500] }
+  (bearing, skip_km) = each(
+    (0.0, 100.0),
+    (1.0, 300.0),
+    (45.0, 300.0),
+    (89.0, 300.0),
+    (180.0, 700.0),
+    (-179.0, 700.0),
+    (-135.0, 200.0),
+    (-1.0, 500.0),
+  )
+  expect outline.contains(Polar { bearing, distance_km: skip_km - 0.001 })
+  expect not outline.contains(Polar { bearing, distance_km: skip_km })
+  expect not outline.contains(Polar { bearing: each(90.0, 100.0, 135.0), distance_km: 0.0 })
+}
+
+test "wherever one hop can end on the map, the bearings are a pixel or a kilometer apart" (
+  view: View,
+) {
+  // With these lumps, the layer can be 450 km high, where the longest hop is 4,654 km.
+  farthest_km = min(view.center_of(0, 0).distance_km, 4654.0)
+  gap_km = tau * farthest_km / F64(bearing_count(signal_at(14.0, 1.0), view))
+  expect gap_km <= max(view.km_per_pixel(), 1.0)
+}
+
 type TinySide = Int where 1 <= it <= 2
 
 test "any numbers that the command accepts make a map" (
