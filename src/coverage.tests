@@ -43,6 +43,44 @@ test "north is up, east is right, and the range is to the nearest edge" {
   expect view.center_of(3, 2) == Polar { bearing: -90.0, distance_km: 100.0 }
 }
 
+test "with even sides, the transmitter is where the four middle pixels meet" {
+  view = View { width: 4, height: 2, range_km: 100 }
+  (column, row, bearing) = each((2, 0, 45.0), (2, 1, 135.0), (1, 1, -135.0), (1, 0, -45.0))
+  expect view.center_of(column, row).bearing == bearing
+  expect view.center_of(column, row).distance_km.is_near(70.711, 0.001)
+}
+
+test "a tall map takes its scale from its width" {
+  view = View { width: 5, height: 9, range_km: 250 }
+  expect view.center_of(4, 4) == Polar { bearing: 90.0, distance_km: 200.0 }
+  expect view.center_of(2, 0) == Polar { bearing: 0.0, distance_km: 400.0 }
+}
+
+test "a pixel's bearing and distance lead from the middle of the map to the middle of the pixel" (
+  view: View,
+  across: Size,
+  down: Size,
+) {
+  (column, row) = (across % view.width, down % view.height)
+  place = view.center_of(column, row)
+  to_nearest_edge = min(F64(view.width) / 2.0, F64(view.height) / 2.0)
+  pixels_out = place.distance_km / F64(view.range_km) * to_nearest_edge
+  x = F64(view.width) / 2.0 + pixels_out * place.bearing.to_radians().sin()
+  y = F64(view.height) / 2.0 - pixels_out * place.bearing.to_radians().cos()
+  expect x.is_near(F64(column) + 0.5, 1e-6) and y.is_near(F64(row) + 0.5, 1e-6)
+}
+
+// If one were off by a rounding error, it could take the skip distance of the next traced bearing.
+test "a pixel on a printed bearing is on it exactly" {
+  view = View { width: 1001, height: 1001, range_km: 10_000 }
+  steps = [(-1, 1), (-1, 0), (-1, -1), (0, -1), (1, -1), (1, 0), (1, 1), (0, 1)]
+  for point, (right, down) in steps {
+    for step in 1..=500 {
+      expect view.center_of(500 + right * step, 500 + down * step).bearing == F64(45 * point - 135)
+    }
+  }
+}
+
 test "on the eight bearings, the map agrees with the skip distance and the hop count" {
   signal = signal_at(each(7.0, 14.0, 24.0), 0.8, u64(each(1, 2)))
   image = draw(signal, berlin(), 2, View { width: 51, height: 41, range_km: 4100 })
