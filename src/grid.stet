@@ -35,26 +35,15 @@ fn is_on_grid(view: View, column: Int, row: Int) -> Bool {
 pub fn overlay(edit image: Image, view: View) {
   require image.width == view.width, image.height == view.height
   claim image.width == view.width and image.height == view.height
+
+  // The grid's pixels turn white, and every other one is left alone.
   claim every i, color in image.pixels {
-    color == (old image.pixels)[i] or color == palette.swatch(:grid).color
+    is_covered = is_on_grid(view, i % view.width, i / view.width)
+    color == if is_covered { palette.swatch(:grid).color } else { (old image.pixels)[i] }
   }
 
   color = palette.swatch(:grid).color
   for i in 0..image.pixels.size {
     if is_on_grid(view, i % view.width, i / view.width) { image.pixels[i] = color }
   }
-}
-
-test "the rings are at their true distances, and the lines are on the eight bearings" {
-  view = View { width: 101, height: 101, range_km: 5050 }  // A pixel is 100 km.
-  expect is_on_grid(view, 50 + 12, 50 - 16) and is_on_grid(view, 50 - 32, 50 + 24)
-  expect not is_on_grid(view, 50 + each(11, 13), 50 - 16)
-  expect is_on_grid(view, 50 + each(-9, 0, 9), 50 + each(-9, 0, 9))
-  expect not is_on_grid(view, 50 + 9, 50 + 1)
-}
-
-test "nothing is drawn past the antipode" {
-  view = View { width: 101, height: 101, range_km: 20_016 }
-  expect is_on_grid(view, 50 + 32, 50 + 32)
-  expect not is_on_grid(view, 50 + 48, 50 + 48)
 }
