@@ -23,7 +23,7 @@ pub proof fn one_to_five_rings_fit(range_km: Range) {
   claim ring_spacing_km(range_km) <= range_km <= 5 * ring_spacing_km(range_km)
 }
 
-fn is_on_grid(view: View, column: Int, row: Int) -> Bool {
+pub fn is_on_grid(view: View, column: Int, row: Int) -> Bool {
   distance_km = view.center_of(column, row).distance_km
   if distance_km > earth.antipode_km { return false }
 

@@ -5,7 +5,8 @@ import ./coverage { Range, View }
 import ./earth { Latitude, Longitude, Site }
 import ./grid
 import ./layer { Layer, Lumpiness, Positive }
-import ./ppm { Side }
+import ./palette
+import ./ppm { Color, Side }
 import ./report
 import ./signal { Hops, Signal }
 
@@ -55,14 +56,65 @@ Options is cli.Cli {
   out as "-o --out FILE"
 }
 
+// The only map and text that leave the program are the ones that the options ask for.
+claim before deliver(out, image, text) {
+  any cli.read<Options>(_, _, _, _, _) returned options {
+    skips = report.skip_table(options.asked_signal(), options.asked_site())
+    legend = report.legend(options.asked_view(), options.max_hops, has_grid: options.grid)
+    out == options.out.path() and options.is_asked_map(image) and text == "{skips}\n{legend}"
+  }
+}
+
+claim never uses files except [deliver]
+claim never uses Stdout except [deliver, cli.read, cli.report]
+
+// These repeat what main does on purpose, so that a slip in main can't change them too.
+spec fn Options.asked_signal(self) -> Signal {
+  Signal { frequency_mhz: @frequency, layer: Layer(@critical, @layer_height, @lumpiness, @seed) }
+}
+
+spec fn Options.asked_site(self) -> Site { Site(@latitude, @longitude) }
+
+spec fn Options.asked_view(self) -> View {
+  View { width: @size.width, height: @size.height, range_km: @range }
+}
+
+spec fn Options.asked_color(self, column: Int, row: Int) -> Color {
+  view = @asked_view()
+  if @grid and grid.is_on_grid(view, column, row) { return palette.swatch(:grid).color }
+  count = coverage.bearing_count(@asked_signal(), view)
+  place = view.center_of(column, row)
+  zone = coverage.zone_by_the_rules(@asked_signal(), @asked_site(), @max_hops, count, place)
+  palette.swatch(zone).color
+}
+
+spec fn Options.is_asked_map(self, file: [u8]) -> Bool {
+  header = "P6\n{@size.width} {@size.height}\n255\n"
+  file.size == header.size + 3 * @size.width * @size.height
+    and file[..header.size] == header.bytes
+    and every i in 0..@size.width * @size.height {
+      at = header.size + 3 * i
+      Color { red: file[at], green: file[at + 1], blue: file[at + 2] }
+        == @asked_color(i % @size.width, i / @size.width)
+    }
+}
+
 // Nothing may follow an image's pixels, so if it goes to standard output, the text can't.
 fn deliver(out: Path, image: [u8], text: Str) {
+  claim never uses files except [io.is_same_file, io.save_or_print]
+  claim before io.save_or_print(path, _) { path == out and not io.save_or_print called }
+  claim if succeeds { io.save_or_print returned _ }
+  claim before io.write_stdout(printed) { printed == text.bytes and io.is_same_file returned false }
+
   is_piped = io.is_same_file(out, "/dev/stdout")
   io.save_or_print(out, add => add(image))
   if is_piped { io.print_error(text.trim_end()) } else { io.write_stdout(text) }
 }
 
 fn main() -> u8 {
+  claim deliver.calls.size <= 1
+  claim if result == 0 { deliver returned _ }
+
   options = cli.read<Options>("skipmap") catch e { return cli.report(e) }
   transmitter = Site(options.latitude, options.longitude)
   signal = Signal {
