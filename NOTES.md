@@ -25,7 +25,7 @@
 - Signals take the short path only. What a wide map shows past the antipode is black.
 - The layer is fixed to the globe, so two transmitters with one seed are under the same sky. Its
   large patches are about 4,000 km apart.
-- A pixel shows what happens at its center.
+- A pixel shows what happens at its center. One that's centered on the transmitter counts as north.
 - A skip distance is searched for at each whole kilometer, so it's rounded up, and a landing strip
   that's narrower than that can be missed. It doesn't depend on the map's size or range.
 - The skip zone is traced on bearings about a pixel apart, so its edge can be a pixel off.

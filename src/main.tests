@@ -1,5 +1,7 @@
 // These tests run the real main on a simulated machine.
+import codec
 import server/scenarios { CommandResult, check_all_or_nothing, read_file_bytes, run_command }
+import ./model { Model }
 
 fn with_tool(scene: fn()) { scenarios.run(main, autostart: false, scene) }
 
@@ -130,4 +132,123 @@ test "a grid is drawn and explained if it's asked for" with scenarios {
     expect run.stdout.ends_with("#ffffff white\nThe rings are 2000 km apart.\n")
     expect read_file_bytes("map.ppm") == concat(["P6\n1 1\n255\n", [255, 255, 255]])
   })
+}
+
+// What a user reads from one run: the eight skip distances, and the legend's words for each pixel.
+data Reading { skips_km: List<Int?>, meanings: List<Text> }
+
+fn read_run(model: Model) -> Reading {
+  run = run_command("{model.arguments()} -o map.ppm")
+  expect run.exit_code == 0 and run.stderr == ""
+  lines = run.stdout.lines()
+  legend = Map.of(lines[11..], line => ("{line[20..26]}", "{line[..18].trim()}"))
+
+  file = read_file_bytes("map.ppm") else panic("the map wasn't saved")
+  header = "P6\n{model.width} {model.height}\n255\n"
+  expect file.starts_with(header) and file.size == header.size + 3 * model.width * model.height
+  Reading {
+    skips_km: lines[1..9].map(line => line[9..].trim().cut(' ').0.to_int()),
+    meanings: file[header.size..].chunks(3).map(rgb => legend.get(codec.hex(rgb)) else "unlisted"),
+  }
+}
+
+// Checks the table and every pixel, except for where the skip zone ends between printed bearings.
+fn expect_agreement(model: Model, reading: Reading) {
+  expect reading.skips_km == List.filled_by(8, point => model.skip_km(45.0 * F64(point)))
+  for i, meaning in reading.meanings {
+    (bearing, distance_km) = model.locate(i % model.width, i / model.width)
+    point = (bearing / 45.0).round().to_int_clamped(0, 8)
+    if distance_km > 20_015.087 {
+      expect meaning == "past the antipode"
+    } else if model.fewest_hops(bearing, distance_km) is some(hops) {
+      expect meaning == if hops == 1 { "1 hop" } else { "{hops} hops" }
+    } else if bearing.is_near(45.0 * F64(point), 1e-9) {
+      is_skipped = reading.skips_km[point % 8] is some(km) and distance_km < F64(km)
+      expect meaning == if is_skipped { "skip zone" } else { "unreachable" }
+    } else {
+      expect meaning == "skip zone" or meaning == "unreachable"
+    }
+  }
+}
+
+test "under a lumpy layer, the table and every pixel agree with a model" with scenarios {
+  (model, most_hops) = each(
+    (Model { frequency_mhz: 18.1, width: 30, height: 30 }, "4 hops"),
+    (Model { frequency_mhz: 14.0, max_hops: 1, width: 21, height: 31, range_km: 5000 }, "1 hop"),
+    (Model { latitude: -90.0, frequency_mhz: 10.0, max_hops: 5, width: 41, height: 16 }, "5 hops"),
+    (
+      Model {
+        latitude: -33.9,
+        longitude: -170.0,
+        frequency_mhz: 12.0,
+        critical_mhz: 5.5,
+        height_km: 75.0,
+        lumpiness: 0.9,
+        seed: 7,
+        max_hops: 12,
+        width: 25,
+        height: 25,
+        range_km: 20_016,
+      },
+      "12 hops",
+    ),
+  )
+  with_tool(() => {
+    reading = read_run(model)
+    expect reading.meanings.has(most_hops)
+    expect_agreement(model, reading)
+  })
+}
+
+test "the transmitter's own pixel goes by the northward skip distance" with scenarios {
+  model = Model {
+    latitude: 0.0,
+    longitude: 23.0,
+    frequency_mhz: 21.0,
+    critical_mhz: 7.5,
+    height_km: 239.0,
+    lumpiness: 0.7066839971735996,
+    seed: 5,
+    width: 1,
+    height: 1,
+  }
+
+  with_tool(() => {
+    reading = read_run(model)
+    expect reading.skips_km[0] == 2816 and reading.skips_km[2] is none
+    expect reading.meanings == ["skip zone"]
+  })
+}
+
+type Megahertz = Int where 3 <= it <= 30
+type Kilometers = Int where 100 <= it <= 600
+type SmallSide = Int where 1 <= it <= 8
+
+test "generated options agree with the model too" (
+  latitude: Latitude,
+  longitude: Longitude,
+  frequency: Megahertz,
+  layer_height: Kilometers,
+  lumpiness: Lumpiness,
+  seed: u64,
+  max_hops: Hops,
+  width: SmallSide,
+  height: SmallSide,
+  range_km: Range,
+) with scenarios {
+  model = Model {
+    latitude,
+    longitude,
+    frequency_mhz: F64(frequency),
+    critical_mhz: 7.5,  // The model rounds differently, so it can't judge an exact tie.
+    height_km: F64(layer_height),
+    lumpiness,
+    seed,
+    max_hops,
+    width,
+    height,
+    range_km,
+  }
+
+  with_tool(() => expect_agreement(model, read_run(model)))
 }
