@@ -163,8 +163,8 @@ fn expect_agreement(model: Model, reading: Reading) {
     } else if model.fewest_hops(bearing, distance_km) is some(hops) {
       expect meaning == if hops == 1 { "1 hop" } else { "{hops} hops" }
     } else if bearing.is_near(45.0 * F64(point), 1e-9) {
-      is_skipped = reading.skips_km[point % 8] is some(km) and distance_km < F64(km)
-      expect meaning == if is_skipped { "skip zone" } else { "unreachable" }
+      is_short = reading.skips_km[point % 8] is some(km) and distance_km < F64(km)
+      expect meaning == if is_short { "skip zone" } else { "unreachable" }
     } else {
       expect meaning == "skip zone" or meaning == "unreachable"
     }
@@ -197,6 +197,29 @@ test "under a lumpy layer, the table and every pixel agree with a model" with sc
     reading = read_run(model)
     expect reading.meanings.has(most_hops)
     expect_agreement(model, reading)
+  })
+}
+
+fn is_skipped(model: Model, bearing: F64, distance_km: F64) -> Bool {
+  model.skip_km(bearing) is some(km) and distance_km < F64(km)
+}
+
+// Near the highest usable frequency, some bearings have holes, and on others nothing lands.
+test "between the printed bearings, the skip zone's edge is within a pixel" with scenarios {
+  model = Model { frequency_mhz: 23.0, lumpiness: 0.8, width: 24, height: 24, range_km: 3600 }
+  with_tool(() => {
+    reading = read_run(model)
+    expect_agreement(model, reading)
+    expect Set.of(reading.meanings).has("skip zone") and reading.skips_km.has(none)
+    for i, meaning in reading.meanings {
+      if meaning != "skip zone" and meaning != "unreachable" { continue }
+      (bearing, distance_km) = model.locate(i % model.width, i / model.width)
+      pixel_degrees = (model.pixel_km() / distance_km).to_degrees()
+      expect [0.0, -0.25, 0.25, -0.5, 0.5, -0.75, 0.75, -1.0, 1.0].any(sideways => {
+        is_skipped(model, bearing + sideways * pixel_degrees, distance_km)
+          == (meaning == "skip zone")
+      })
+    }
   })
 }
 
