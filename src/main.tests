@@ -39,6 +39,55 @@ test "a smooth layer has the same skip distance on all eight bearings" with scen
   })
 }
 
+// The lumpy answers here and in test/run.sh are pinned, since people keep a seed to get its map
+// back.
+test "the example in README.md prints its table" with scenarios {
+  expected: List<Text> = [
+    "1806 km", "1203 km", "1113 km", "1173 km", "1962 km", "2130 km", "1968 km", "1835 km",
+  ]
+  with_tool(() => {
+    expect skip_column("--lat 52.5 --lon 13.4 -f 18.1 --grid") == expected
+  })
+}
+
+test "the default layer and seed still give the same picture" with scenarios {
+  expected = """
+    #.....4.44..33333....44......#
+    .....444434..3..3.433.44......
+    ....44443.3..2222.4333.444....
+    ....44433332....2223333444....
+    ....44.333222..2..22333344....
+    ....44.3322222111222233344....
+    ...44433322.11111122233.44....
+    ...44433322.1sss1122..3.44....
+    ....4443322211ss11222.3344....
+    ......43322211s11222233344....
+    .....433322..111.2223..4.4....
+    ....4.333..2222.2222.334.4....
+    ....4443..3.222..223...444....
+    ....44.....32222233333..4.....
+    .....4....43433..33334........
+    #........443333.33344444.....#
+    """
+  marks: Map<Text, Text> = Map.of_pairs([
+    ("fad750", "1"),
+    ("78c864", "2"),
+    ("28a0a0", "3"),
+    ("3c6ec8", "4"),
+    ("be3237", "s"),
+    ("2a2f3e", "."),
+    ("000000", "#"),
+  ])
+  with_tool(() => {
+    file = saved_map("--lat 52.5 --lon 13.4 -f 18.1 --size 30x16")
+    rows = file["P6\n30 16\n255\n".size..].chunks(3 * 30).map(row => {
+      row.chunks(3).map(rgb => marks.get(codec.hex(rgb)) else "?").join("")
+    })
+
+    expect rows.join("\n") == expected
+  })
+}
+
 test "a low frequency has no skip zone, and a high one never comes down" with scenarios {
   with_tool(() => {
     expect skip_column("--lat 0 --lon 0 -f 3.5").all(skip => skip == "0 km (no skip zone)")

@@ -71,3 +71,24 @@ test "the legend lists black only if the map's corners pass the antipode" {
   expect legend(View { width: 800, height: 800, range_km: 15_000 }, 1).ends_with("#000000 black\n")
   expect not legend(View { width: 800, height: 800, range_km: 14_000 }, 1).contains("black")
 }
+
+test "each of the twelve counts keeps its color" {
+  expected = """
+    1 hop              #fad750 yellow
+    2 hops             #78c864 green
+    3 hops             #28a0a0 teal
+    4 hops             #3c6ec8 blue
+    5 hops             #875ac8 violet
+    6 hops             #cd64be magenta
+    7 hops             #fff3be pale yellow
+    8 hops             #c3ebb9 pale green
+    9 hops             #96dcdc pale teal
+    10 hops            #a5bef0 pale blue
+    11 hops            #cdb4f0 pale violet
+    12 hops            #f5c8e1 pale pink
+    skip zone          #be3237 red
+    unreachable        #2a2f3e dark gray
+
+    """
+  expect legend(View { width: 1, height: 1, range_km: 1 }, 12).cut('\n').1 == expected
+}

@@ -25,6 +25,11 @@ expect_exit 0 -f 18.1 -o first.ppm
 expect_exit 0 -f 18.1 -o second.ppm
 cmp first.ppm second.ppm
 
+# The map from README.md's example, without its grid, is the same in every build.
+"$PROGRAM" --lat 52.5 --lon 13.4 -f 18.1 -o berlin.ppm > out
+expect_ppm berlin.ppm 800 800
+[ "$(cksum < berlin.ppm)" = '2313645535 1920015' ] || { echo "the example's map has changed"; exit 1; }
+
 # A poster of the whole earth, and the widest and tallest maps.
 expect_exit 0 -f 21.2 --max-hops 12 --range 20016 --size 3000x2000 -o poster.ppm
 expect_ppm poster.ppm 3000 2000
