@@ -92,3 +92,13 @@ test "each of the twelve counts keeps its color" {
     """
   expect legend(View { width: 1, height: 1, range_km: 1 }, 12).cut('\n').1 == expected
 }
+
+test "the legend gives this map's own range and ring spacing" {
+  text = legend(View { width: 800, height: 600, range_km: 2400 }, 1, has_grid: true)
+  expect text.contains(" the nearest edge is 2400 km away.\n")
+  expect text.ends_with("The rings are 500 km apart.\n")
+}
+
+test "skip distances line up on the right" {
+  expect describe_skip(5) == "   5 km" and describe_skip(1127) == "1127 km"
+}
