@@ -64,3 +64,15 @@ pub fn Signal.skip_km(self, route: Route) -> Int? {
 
   none
 }
+
+// This is why `skip_km` can leave out the paths that have several hops.
+pub proof fn a_path_first_lands_after_one_hop(
+  signal: Signal,
+  route: Route,
+  distance_km: F64,
+  hops: Hops,
+) {
+  claim if signal.lands(route, distance_km, hops) {
+    signal.lands(route, distance_km / F64(hops), 1)
+  }
+}
