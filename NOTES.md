@@ -29,6 +29,9 @@
 - A skip distance is searched for at each whole kilometer, so it's rounded up, and a landing strip
   that's narrower than that can be missed. It doesn't depend on the map's size or range.
 - The skip zone is traced on bearings about a pixel apart, so its edge can be a pixel off.
+- The grid is within half a pixel of its rings and bearings. Where a line falls between two columns
+  or two rows, it's drawn on the right or the lower one.
 - If the image goes to standard output, as with `-o /dev/stdout`, the text goes to standard error.
+  So adding `2>&1` puts the text after the pixels.
 - The map is built in memory, at six bytes a pixel. One that doesn't fit ends the program, with
   code 102. A side can be at most 1,000,000 pixels, which keeps the arithmetic in range.

@@ -47,23 +47,41 @@ It exits with 2 for a bad option, and 1 if it can't write. The default map takes
 of 10,000 by 10,000 pixels and 12 hops takes three minutes on four cores, and 600 MB of memory.
 
 ## What's proved
+These hold for all options, in any run that doesn't crash.
 - The angle of incidence never exceeds the cap. A hop is usable exactly when the frequency is at most
   the critical frequency times that angle's secant, and the hop is within the longest allowed.
-- The hop count for a place is the fewest for which every hop is usable, and no pixel has the color
-  of a count above your maximum.
+- The image that's passed on to be saved is a header with the width and height that you asked for,
+  and then exactly each pixel's red, green and blue. It depends on nothing but your options.
+- Each pixel shows the fewest hops that are all usable, from your transmitter, under your layer and
+  within your maximum. One that no path reaches is in the skip zone exactly when it's nearer than the
+  skip distance on either of the two traced bearings beside it. Otherwise it's unreachable. The only
+  exceptions are the pixels past the antipode, and the grid's own if you asked for it.
 - Each hop count has one color, which nothing else on the map shares.
-- An encoded image is a header with its width and height, and then exactly each pixel's red, green
-  and blue.
 - A skip distance is the first whole kilometer at which a single hop is usable, within the distance
-  that's searched.
+  that's searched. Wherever several hops land, a single hop of their length does too.
+- The table and the legend are made from the same options as the map.
+- The only file that's saved is the one that you named. Apart from `--help`, the exit code is 0 only
+  if that save succeeded.
+- The grid's ring spacing fits one to five times between the transmitter and the nearest edge.
 
 ## What's only tested
-- The trigonometry behind those rules: that the cap and the longest hop are a horizon ray's, that the
-  angle is right, and that each hop is judged above its own midpoint. These are compared with rays
-  that are traced as straight lines, and with the textbook's skip distances.
-- That the search for a skip distance goes far enough, and that the map's skip zone agrees with it.
-- The layer's bounds and means, the projection, the grid, and that a seed repeats its map.
-- The options, the printed text, and that the file holds just the encoded image, or else its old
-  contents if a save fails.
+The proofs take the geometry, the layer and the wording as they're written, and stop at the call that
+writes the file. So these are tested. One test runs the command, and compares its table and pixels
+with a plain model that shares only the noise library.
+- The trigonometry: that the cap and the longest hop are a horizon ray's, that the angle is right,
+  and that each hop is judged above its own midpoint on the great circle. These are compared with
+  rays that are traced as straight lines, and with the textbook's skip distances.
+- Each pixel's bearing and distance, and which pixels the grid's rings and lines cover.
+- That the search for a skip distance goes far enough, and that the traced bearings are close enough
+  to keep the skip zone's edge within a pixel.
+- That each line of the table has its own bearing's skip distance, that the map agrees with it, and
+  that the legend gives the map's colors and scale.
+- The layer's bounds and means. The example's table and map are pinned, so a change to a default or
+  to a seed's pattern is noticed.
+- Reading the options, and that extreme ones don't crash it.
+- That the file holds just the image, or else its old contents if a save fails.
 
-That an image has width times height pixels is a contract, which is checked as it's made.
+## What's checked as it runs
+Each option is checked against its range as it's read. That an image has width times height pixels,
+and that the number of traced bearings is a multiple of eight, are contracts. A run that broke one
+would stop without saving anything.
