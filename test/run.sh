@@ -48,3 +48,16 @@ expect_ppm out 3 2
 grep -q 'Skip distance' err
 "$PROGRAM" --lat 52 --lon 13 -f 14 --size 3x2 -o /dev/stdout 2> err | cat > piped.ppm
 cmp out piped.ppm
+
+# Nor may it get there by way of standard error.
+for stream in /dev/stdout /dev/stderr; do
+  "$PROGRAM" --lat 52 --lon 13 -f 14 --size 3x2 -o $stream > merged.ppm 2>&1
+  cmp merged.ppm piped.ppm
+  "$PROGRAM" --lat 52 --lon 13 -f 14 --size 3x2 -o $stream 2>&1 | cat > merged.ppm
+  cmp merged.ppm piped.ppm
+done
+
+# If only standard error has the image, the text is printed as usual.
+expect_exit 0 -f 14 --size 3x2 -o /dev/stderr
+cmp err piped.ppm
+grep -q 'Skip distance' out
