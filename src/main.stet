@@ -67,6 +67,7 @@ claim before deliver(out, image, text) {
 
 claim never uses files except [deliver]
 claim never uses Stdout except [deliver, cli.read, cli.report]
+claim never uses Stderr except [deliver, cli.report, io.report]
 
 // These repeat what main does on purpose, so that a slip in main can't change them too.
 spec fn Options.asked_signal(self) -> Signal {
@@ -99,14 +100,35 @@ spec fn Options.is_asked_map(self, file: [u8]) -> Bool {
     }
 }
 
+// A claim can't write out a path, so these name them.
+fn stdout_path() -> Path { "/dev/stdout" }
+fn stderr_path() -> Path { "/dev/stderr" }
+
 // Nothing may follow an image's pixels, so if it goes to standard output, the text can't.
 fn deliver(out: Path, image: [u8], text: Str) {
   claim never uses files except [io.is_same_file, io.save_or_print]
   claim before io.save_or_print(path, _) { path == out and not io.save_or_print called }
   claim if succeeds { io.save_or_print returned _ }
-  claim before io.write_stdout(printed) { printed == text.bytes and io.is_same_file returned false }
 
-  is_piped = io.is_same_file(out, "/dev/stdout")
+  // The text only goes to a stream that the image doesn't, and is printed if there is one.
+  claim never uses Stdout except [io.save_or_print, io.write_stdout]
+  claim never uses Stderr except [io.save_or_print, io.print_error]
+  claim before io.write_stdout(printed) {
+    printed == text.bytes and io.is_same_file(out, stdout_path()) returned false
+  }
+
+  claim before io.print_error(printed) {
+    printed == text.trim_end() and io.is_same_file(out, stderr_path()) returned false
+  }
+
+  claim if succeeds {
+    io.write_stdout returned _
+      or io.print_error called
+      or (io.is_same_file(out, stdout_path()) returned true
+        and io.is_same_file(out, stderr_path()) returned true)
+  }
+
+  is_piped = io.is_same_file(out, stdout_path())
   io.save_or_print(out, add => add(image))
   if is_piped { io.print_error(text.trim_end()) } else { io.write_stdout(text) }
 }
