@@ -32,6 +32,6 @@
 - The grid is within half a pixel of its rings and bearings. Where a line falls between two columns
   or two rows, it's drawn on the right or the lower one.
 - If the image goes to standard output, as with `-o /dev/stdout`, the text goes to standard error.
-  So adding `2>&1` puts the text after the pixels.
+  If that's the image too, as with `2>&1`, the text is left out.
 - The map is built in memory, at six bytes a pixel. One that doesn't fit ends the program, with
   code 102. A side can be at most 1,000,000 pixels, which keeps the arithmetic in range.

@@ -56,7 +56,7 @@ Options is cli.Cli {
   out as "-o --out FILE"
 }
 
-// The only map and text that leave the program are the ones that the options ask for.
+// The only map and text that are passed on to be saved and printed are the ones asked for.
 claim before deliver(out, image, text) {
   any cli.read<Options>(_, _, _, _, _) returned options {
     skips = report.skip_table(options.asked_signal(), options.asked_site())
@@ -104,7 +104,7 @@ spec fn Options.is_asked_map(self, file: [u8]) -> Bool {
 fn stdout_path() -> Path { "/dev/stdout" }
 fn stderr_path() -> Path { "/dev/stderr" }
 
-// Nothing may follow an image's pixels, so if it goes to standard output, the text can't.
+// Saves the image, and prints the text. Nothing may follow an image's pixels.
 fn deliver(out: Path, image: [u8], text: Str) {
   claim never uses files except [io.is_same_file, io.save_or_print]
   claim before io.save_or_print(path, _) { path == out and not io.save_or_print called }
@@ -128,9 +128,14 @@ fn deliver(out: Path, image: [u8], text: Str) {
         and io.is_same_file(out, stderr_path()) returned true)
   }
 
-  is_piped = io.is_same_file(out, stdout_path())
+  is_stdout_free = not io.is_same_file(out, stdout_path())
+  is_stderr_free = not io.is_same_file(out, stderr_path())
   io.save_or_print(out, add => add(image))
-  if is_piped { io.print_error(text.trim_end()) } else { io.write_stdout(text) }
+  if is_stdout_free {
+    io.write_stdout(text)
+  } else if is_stderr_free {
+    io.print_error(text.trim_end())
+  }
 }
 
 fn main() -> u8 {
