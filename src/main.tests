@@ -292,6 +292,16 @@ test "the transmitter's own pixel goes by the northward skip distance" with scen
   })
 }
 
+test "a landing that's under a kilometer wide is in the table, as it's on the map" with scenarios {
+  // Eastward, the signal only lands from 3,757.1 km to the horizon, short of 3,758 km.
+  model = Model { frequency_mhz: 25.8, seed: 96, width: 7, height: 3, range_km: 5636 }
+  with_tool(() => {
+    reading = read_run(model)
+    expect reading.meanings[7 + 4] == "1 hop"  // This pixel is 3,757.3 km to the east.
+    expect reading.skips_km[2] == 3758
+  })
+}
+
 type Megahertz = Int where 3 <= it <= 30
 type Kilometers = Int where 100 <= it <= 600
 type SmallSide = Int where 1 <= it <= 8
