@@ -299,6 +299,7 @@ test "a landing that's under a kilometer wide is in the table, as it's on the ma
     reading = read_run(model)
     expect reading.meanings[7 + 4] == "1 hop"  // This pixel is 3,757.3 km to the east.
     expect reading.skips_km[2] == 3758
+    expect_agreement(model, reading)
   })
 }
 

@@ -67,13 +67,29 @@ pub fn Model.fewest_hops(self, bearing: F64, distance_km: F64) -> Int? {
   none
 }
 
+fn Model.is_ray_above_ground(self, bearing: F64, length_km: F64) -> Bool {
+  (_, height_km) = @layer_at(bearing, length_km / 2.0)
+  (radius_km + height_km) * (length_km / 2.0 / radius_km).cos() >= radius_km
+}
+
 pub fn Model.skip_km(self, bearing: F64) -> Int? {
   // No hop is longer than two straight lines from the layer's top to the horizon.
   top_km = radius_km + @height_km * (1.0 + @lumpiness / 2.0)
   limit_km = 2.0 * (top_km.powi(2) - radius_km.powi(2)).sqrt()
+  var was_above = true
   for km in 0..=20_015 {
     if F64(km) > limit_km { break }
     if @lands(bearing, F64(km), 1) { return km }
+
+    // The horizon can cut a landing short, so the kilometer that it's in is tried every 10 cm.
+    is_above = @is_ray_above_ground(bearing, F64(km))
+    if is_above != was_above {
+      for step in 1..10_000 {
+        if @lands(bearing, F64(km) - F64(step) / 10_000.0, 1) { return km }
+      }
+    }
+
+    was_above = is_above
   }
 
   none

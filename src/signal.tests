@@ -102,3 +102,29 @@ test "no hop lands beyond the limit of the search" (seed: u64, height_km: layer.
     expect not signal.lands(eastward(), F64(km), 1)
   }
 }
+
+type Kilometers = Int where 100 <= it <= 600
+type Reach = Int where 0 <= it <= 8000
+
+// Just below the frequency at which a landing vanishes, it's as narrow as it gets.
+test "once the frequency is too high for a skip distance within reach, nothing lands within it" (
+  seed: u64,
+  height: Kilometers,
+  lumpiness: layer.Lumpiness,
+  reach_km: Reach,
+) {
+  sky = Layer(7.0, F64(height), lumpiness, seed)
+  var low_mhz = 0.0, high_mhz = 128.0
+  for _ in 0..27 {
+    frequency_mhz = (low_mhz + high_mhz) / 2.0
+    if Signal { frequency_mhz, layer: sky }.skip_km(eastward()) is some(km) and km <= reach_km {
+      low_mhz = frequency_mhz
+    } else {
+      high_mhz = frequency_mhz
+    }
+  }
+
+  // NOTES.md allows this margin, for the very top of a patch.
+  signal = Signal { frequency_mhz: 1.00001 * high_mhz, layer: sky }
+  for tenths in 0..=10 * reach_km { expect not model_lands(signal, F64(tenths) / 10.0, 1) }
+}
