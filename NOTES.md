@@ -26,8 +26,9 @@
 - The layer is fixed to the globe, so two transmitters with one seed are under the same sky. Its
   large patches are about 4,000 km apart.
 - A pixel shows what happens at its center. One that's centered on the transmitter counts as north.
-- A skip distance is searched for at each whole kilometer, so it's rounded up, and a landing strip
-  that's narrower than that can be missed. It doesn't depend on the map's size or range.
+- A skip distance is rounded up to a whole kilometer, and doesn't depend on the map's size or range.
+  A landing that's narrower than a kilometer can be missed, if the frequency is within 0.001% of
+  the highest that its patch returns.
 - The skip zone is traced on bearings about a pixel apart, so its edge can be a pixel off.
 - The grid is within half a pixel of its rings and bearings. Where a line falls between two columns
   or two rows, it's drawn on the right or the lower one.

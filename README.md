@@ -57,8 +57,9 @@ These hold for all options, in any run that doesn't crash.
   skip distance on either of the two traced bearings beside it. Otherwise it's unreachable. The only
   exceptions are the pixels past the antipode, and the grid's own if you asked for it.
 - Each hop count has one color, which nothing else on the map shares.
-- A skip distance is the first whole kilometer at which a single hop is usable, within the distance
-  that's searched. Wherever several hops land, a single hop of their length does too.
+- A single hop lands at a skip distance, or in the kilometer before it. None lands at an earlier
+  whole kilometer, within the distance that's searched. Wherever several hops land, a single hop of
+  their length does too.
 - The table and the legend are made from the same options as the map.
 - The only file that's saved is the one that you named. Apart from `--help`, the exit code is 0 only
   if that save succeeded.
@@ -72,8 +73,8 @@ with a plain model that shares only the noise library.
   and that each hop is judged above its own midpoint on the great circle. These are compared with
   rays that are traced as straight lines, and with the textbook's skip distances.
 - Each pixel's bearing and distance, and which pixels the grid's rings and lines cover.
-- That the search for a skip distance goes far enough, and that the traced bearings are close enough
-  to keep the skip zone's edge within a pixel.
+- That the search for a skip distance goes far enough and finds the landings between whole
+  kilometers, and that the traced bearings keep the skip zone's edge within a pixel.
 - That each line of the table has its own bearing's skip distance, that the map agrees with it, and
   that the legend gives the map's colors and scale.
 - The layer's bounds and means. The example's table and map are pinned, so a change to a default or

@@ -48,3 +48,6 @@ pub fn Layer.above(self, place: earth.Place) -> Patch {
 
 // The layer is nowhere higher than this.
 pub fn Layer.ceiling_km(self) -> F64 { @mean.height_km * (1.0 + @lumpiness / 2.0) }
+
+// The layer is nowhere lower than this.
+pub fn Layer.floor_km(self) -> F64 { @mean.height_km * (1.0 - @lumpiness / 2.0) }

@@ -27,6 +27,7 @@ test "the lumpiness bounds the lumps" (
   expect patch.critical_mhz.is_near(8.0, 8.0 * lumpiness + 1e-12)
   expect patch.height_km.is_near(256.0, 128.0 * lumpiness + 1e-12)
   expect patch.height_km <= Layer(8.0, 256.0, lumpiness, seed).ceiling_km()
+  expect patch.height_km >= Layer(8.0, 256.0, lumpiness, seed).floor_km()
 }
 
 test "a lumpy layer varies both ways, and keeps its means" {

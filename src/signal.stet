@@ -49,17 +49,63 @@ pub fn Signal.hop_limit_km(self) -> Int {
     else panic("a hop covers less than half of the earth")
 }
 
-// Returns the first whole kilometer at which the signal comes down, or none if it never does.
+// Whether a first hop of this length would leave the transmitter at or above the horizon.
+fn Signal.clears_horizon(self, route: Route, length_km: F64) -> Bool {
+  length_km <= hop.longest_km(@layer.above(route.place_at(0.5 * length_km)).height_km)
+}
+
+// If a ray along the horizon would come down in the kilometer that ends at `km`, returns where.
+fn Signal.horizon_hop_km(self, route: Route, km: Int) -> F64? {
+  claim if result is some(length_km) { F64(km) - 1.0 <= length_km <= F64(km) }
+
+  is_far_end_clear = @clears_horizon(route, F64(km))
+  if is_far_end_clear == @clears_horizon(route, F64(km) - 1.0) { return none }
+
+  // These count back from `km`. Under a steeply rising layer, it's the longer hop that's clear.
+  var clear_km = if is_far_end_clear { 0.0 } else { 1.0 }
+  var blocked_km = 1.0 - clear_km
+
+  // This narrows it to a micron.
+  for _ in 0..30 {
+    invariant 0.0 <= clear_km <= 1.0 and 0.0 <= blocked_km <= 1.0
+
+    middle_km = (clear_km + blocked_km) / 2.0
+    if @clears_horizon(route, F64(km) - middle_km) {
+      clear_km = middle_km
+    } else {
+      blocked_km = middle_km
+    }
+  }
+
+  F64(km) - clear_km
+}
+
+// The flattest ray carries the highest frequency, so it can land where no whole kilometer does.
+fn Signal.lands_along_horizon(self, route: Route, km: Int) -> Bool {
+  F64(km) > hop.longest_km(@layer.floor_km())
+    and @horizon_hop_km(route, km) is some(length_km)
+    and @lands(route, length_km, 1)
+}
+
+// Returns where the signal first comes down, rounded up to a kilometer, or none if it never does.
 // Only single hops are tried, since a longer path's first hop has already landed. Under a lumpy
 // layer, landings come and go with distance, so a bisection could miss the first.
 pub fn Signal.skip_km(self, route: Route) -> Int? {
-  claim if result is some(km) { km >= 0 and @lands(route, F64(km), 1) }
+  claim if result is some(km) { km >= 0 }
+  claim if result is some(km) and not @lands(route, F64(km), 1) {
+    @horizon_hop_km(route, km) is some(length_km)
+      and F64(km) - 1.0 <= length_km <= F64(km)
+      and @lands(route, length_km, 1)
+  }
+
   claim every km in 0..=@hop_limit_km() {
-    if @lands(route, F64(km), 1) { result is some(first) and first <= km }
+    if @lands(route, F64(km), 1) or @lands_along_horizon(route, km) {
+      result is some(first) and first <= km
+    }
   }
 
   for km in 0..=@hop_limit_km() {
-    if @lands(route, F64(km), 1) { return km }
+    if @lands(route, F64(km), 1) or @lands_along_horizon(route, km) { return km }
   }
 
   none

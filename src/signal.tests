@@ -128,3 +128,26 @@ test "once the frequency is too high for a skip distance within reach, nothing l
   signal = Signal { frequency_mhz: 1.00001 * high_mhz, layer: sky }
   for tenths in 0..=10 * reach_km { expect not model_lands(signal, F64(tenths) / 10.0, 1) }
 }
+
+test "a hop along the horizon is found, whether it's longer or shorter ones that are cut off" {
+  var shortest_hops = 0, longest_hops = 0
+  for seed in 100..200 {
+    // So low a frequency lands wherever the horizon lets it. Only a very high layer rises steeply
+    // enough to cut off shorter hops, as this one does with seed 166.
+    height_km = if seed % 2 == 0 { 5000.0 } else { 300.0 }
+    signal = Signal { frequency_mhz: 0.001, layer: Layer(7.0, height_km, 1.0, u64(seed)) }
+    for km in 1..=signal.hop_limit_km() {
+      is_longest = model_lands(signal, F64(km - 1), 1)
+      is_crossed = is_longest != model_lands(signal, F64(km), 1)
+      expect signal.lands_along_horizon(eastward(), km) == is_crossed
+      if not is_crossed { continue }
+
+      length_km = signal.horizon_hop_km(eastward(), km) else panic("it lands")
+      expect model_lands(signal, length_km - 1e-6, 1) == is_longest
+      expect model_lands(signal, length_km + 1e-6, 1) != is_longest
+      if is_longest { longest_hops += 1 } else { shortest_hops += 1 }
+    }
+  }
+
+  expect shortest_hops > 0 and longest_hops >= 100
+}
