@@ -52,15 +52,16 @@ These hold for all options, in any run that doesn't crash.
   the critical frequency times that angle's secant, and the hop is within the longest allowed.
 - The image that's passed on to be saved is a header with the width and height that you asked for,
   and then exactly each pixel's red, green and blue. It depends on nothing but your options.
-- Each pixel shows the fewest hops that are all usable, from your transmitter, under your layer and
-  within your maximum. One that no path reaches is in the skip zone exactly when it's nearer than the
-  skip distance on either of the two traced bearings beside it. Otherwise it's unreachable. The only
-  exceptions are the pixels past the antipode, and the grid's own if you asked for it.
+- Each pixel shows the fewest equal hops that were all judged usable, within your maximum. One that
+  no path reaches is in the skip zone exactly when it's nearer than the skip distance on either of
+  the two traced bearings beside it. Otherwise it's unreachable. The only exceptions are the pixels
+  past the antipode, and the grid's own if you asked for it.
 - Each hop count has one color, which nothing else on the map shares.
 - A single hop lands at a skip distance, or in the kilometer before it. None lands at an earlier
   whole kilometer, within the distance that's searched. Wherever several hops land, a single hop of
   their length does too.
-- The table and the legend are made from the same options as the map.
+- The table and the legend are made from the same options as the map. They're never printed to a
+  stream that the image goes to, and are left out only if it goes to both standard streams.
 - The only file that's saved is the one that you named. Apart from `--help`, the exit code is 0 only
   if that save succeeded.
 - The grid's ring spacing fits one to five times between the transmitter and the nearest edge.
@@ -69,12 +70,15 @@ These hold for all options, in any run that doesn't crash.
 The proofs take the geometry, the layer and the wording as they're written, and stop at the call that
 writes the file. So these are tested. One test runs the command, and compares its table and pixels
 with a plain model that shares only the noise library.
-- The trigonometry: that the cap and the longest hop are a horizon ray's, that the angle is right,
-  and that each hop is judged above its own midpoint on the great circle. These are compared with
-  rays that are traced as straight lines, and with the textbook's skip distances.
+- That each hop of a path is judged by the secant law, with your frequency, its own length and the
+  layer above its own midpoint on the great circle.
+- The trigonometry: that the cap and the longest hop are a horizon ray's, and that the angle is
+  right. These are compared with rays that are traced as straight lines, and with the textbook's skip
+  distances.
 - Each pixel's bearing and distance, and which pixels the grid's rings and lines cover.
 - That the search for a skip distance goes far enough and finds the landings between whole
-  kilometers, and that the traced bearings keep the skip zone's edge within a pixel.
+  kilometers, and that the traced bearings keep the skip zone's edge within a pixel, or a kilometer
+  if that's more.
 - That each line of the table has its own bearing's skip distance, that the map agrees with it, and
   that the legend gives the map's colors and scale.
 - The layer's bounds and means. The example's table and map are pinned, so a change to a default or
