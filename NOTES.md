@@ -1,23 +1,10 @@
 # Notes
 
 ## Open questions
-- **Is a hop that's longer than the horizon allows refused, or judged at the capped angle?** It's
-  refused, since its ray would have to leave below the horizon. Otherwise one hop could reach the
-  whole earth.
-- **Where does the skip zone end, when the layer is patchy?** At the first landing on each bearing.
-  A hole beyond that is unreachable, and so is all of a bearing on which nothing ever lands. So
-  near the highest usable frequency the skip zone is a few red wedges, as with `-f 24.9` in
-  README.md's example. With `-f 7.1`, the table says "no skip zone" and there's a small gray hole
-  beside the transmitter. The alternative is to color all of the silence around it red.
-- **Do the hops of one path have to be equally long?** Here they are, as in the usual hand method.
-  Each is judged by the layer above its own midpoint. A real ray would keep its takeoff angle, and
-  hop farther where the layer is higher. Tracing those would recolor about 7% of the example's map
-  within 10,000 km.
-- **Should the long way around the earth count?** Here it doesn't, so "unreachable" means by the
-  short path. With `--max-hops 12`, the long path would reach about three quarters of what the
-  example shows as unreachable beyond 5,000 km.
-- **Should a run that can't finish be refused before the map is drawn?** Here a bad `--out` is only
-  noticed afterward, and a map that's somewhat too large for memory is started anyway.
+- **What should be printed for a path that carries less than 0.01 MHz?** It's `0.00 MHz`, the highest
+  multiple of 0.01 that the path carries. But `-f` refuses 0, so that's the one figure that rule 8
+  can't be tried on. It takes a layer like `--critical 0.001`. The alternative is `none`, which now
+  means that every count is too long.
 
 ## Rules that must always hold
 1. No ray meets the layer at a wider angle than one that left along the horizon.
@@ -29,8 +16,20 @@
 5. The file's header states its width and height, and exactly three bytes per pixel follow it.
 6. The skip distance that's printed is where the signal first comes down, and the map agrees.
 7. The same options and seed always give me the same map.
+8. If I run again at a receiver's printed highest usable frequency, it hears me. At 0.01 MHz more,
+   it doesn't.
+9. A receiver's hop count is the one that the map gives a pixel centered on it, and doesn't depend on
+   the map's size or range, or on the other receivers.
+10. A marker never hides what happens at a receiver, and its color means nothing else.
 
 ## Other rules
+- A hop that's longer than the horizon allows is refused, and isn't judged at the capped angle.
+- The skip zone ends at the first landing on each bearing. A hole beyond that is unreachable, and so
+  is all of a bearing on which nothing ever lands.
+- The hops of one path are equally long, and each is judged by the layer above its own midpoint.
+- Only the short path counts.
+- A bad `--out` is only noticed after the map is drawn, and a map that's somewhat too large for
+  memory is started anyway.
 - The earth is a sphere with a radius of 6,371 km, and the layer reflects like a level mirror.
 - What a wide map shows past the antipode is black.
 - The layer is fixed to the globe, so two transmitters with one seed are under the same sky. Its
@@ -45,6 +44,12 @@
   kilometer if that's more.
 - The grid is within half a pixel of its rings and bearings. Where a line falls between two columns
   or two rows, it's drawn on the right or the lower one.
+- A receiver's block is about its exact spot, so near the edge of a zone its pixel can differ. With
+  `--grid`, a ring or a line can cover that pixel, as it can any other.
+- A receiver that's within a meter of the transmitter or its antipode is also placed due north on the
+  map. One that's off the map has no marker, even if part of it would show.
+- A receiver on a border between pixels is in the right or the lower one.
+- The hop that limits a path is chosen by the exact frequencies, before they're rounded down.
 - If the image goes to standard output, as with `-o /dev/stdout`, the text goes to standard error.
   If that's the image too, as with `2>&1`, the text is left out.
 - The map is built in memory, at six bytes a pixel. If the system refuses that memory, the program
