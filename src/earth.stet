@@ -37,3 +37,22 @@ pub fn Route.place_at(self, distance_km: F64) -> Place {
   angle = distance_km / radius_km
   @start.scale(angle.cos()) + @heading.scale(angle.sin())
 }
+
+// A place's bearing in degrees, and its distance, from the transmitter.
+pub data Polar { bearing: F64, distance_km: F64 }
+
+// Rounding leaves a few nanometers of what should be nothing. That could put a place on the wrong
+// side of the transmitter's meridian, or tell apart two ways to write one place.
+fn without_rounding_error(part: F64) -> F64 {
+  if part.abs() < 1e-14 { 0.0 } else { part }
+}
+
+// The short path. Every bearing leads to the site itself and to its antipode, so within a meter of
+// either, it's north.
+pub fn Site.path_to(self, other: Site) -> Polar {
+  east = without_rounding_error(other.place.dot(@east))
+  north = without_rounding_error(other.place.dot(@north))
+  distance_km = radius_km * east.hypot(north).atan2(other.place.dot(@place))
+  is_any_bearing = min(distance_km, antipode_km - distance_km) <= 0.001
+  Polar { bearing: if is_any_bearing { 0.0 } else { east.atan2(north).to_degrees() }, distance_km }
+}
