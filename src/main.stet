@@ -7,6 +7,7 @@ import ./grid
 import ./layer { Layer, Lumpiness, Positive }
 import ./palette
 import ./ppm { Color, Side }
+import ./receiver { Receiver }
 import ./report
 import ./signal { Hops, Signal }
 
@@ -41,6 +42,7 @@ data Options {
   size: MapSize = MapSize { width: 800, height: 800 },  // the map's size in pixels
   range: Range = 10_000,  // from the transmitter to the map's nearest edge
   grid: Bool,  // draw range rings and the eight bearings over the map
+  receivers: List<Receiver>,  // say whether this place hears you: LAT,LON or a Maidenhead locator
   out: cli.File,  // the PPM image to write
 }
 
@@ -53,6 +55,7 @@ Options is cli.Cli {
   lumpiness as "--lumpiness AMOUNT",
   size as "--size WxH",
   range as "--range KM",
+  receivers as "--to PLACE",
   out as "-o --out FILE"
 }
 
@@ -61,7 +64,10 @@ claim before deliver(out, image, text) {
   any cli.read<Options>(_, _, _, _, _) returned options {
     skips = report.skip_table(options.asked_signal(), options.asked_site())
     legend = report.legend(options.asked_view(), options.max_hops, has_grid: options.grid)
-    out == options.out.path() and options.is_asked_map(image) and text == "{skips}\n{legend}"
+    blocks = report.receiver_blocks(options.asked_site(), options.asked_view(), options.receivers)
+    out == options.out.path()
+      and options.is_asked_map(image)
+      and text == "{skips}\n{legend}{blocks}"
   }
 }
 
@@ -154,7 +160,8 @@ fn main() -> u8 {
   if options.grid { grid.overlay(edit image, view) }
 
   legend = report.legend(view, options.max_hops, has_grid: options.grid)
-  text = "{report.skip_table(signal, transmitter)}\n{legend}"
+  blocks = report.receiver_blocks(transmitter, view, options.receivers)
+  text = "{report.skip_table(signal, transmitter)}\n{legend}{blocks}"
   deliver(options.out.path(), image.encode(), text) catch e { return io.report(1, "skipmap: {e}") }
 
   0

@@ -335,3 +335,25 @@ test "generated options agree with the model too" (
 
   with_tool(() => expect_agreement(model, read_run(model)))
 }
+
+test "each receiver's block follows the legend, in the order given" with scenarios {
+  with_tool(() => {
+    receivers = "--to om89 --to -60,13.4 --to om89"
+    run = run_command("--lat 52.5 --lon 13.4 -f 18.1 --size 20 {receivers} -o map.ppm")
+    expect run.stdout.split_text("\n\n").list()[2..].map(block => "{block.cut('\n').0}") == [
+      "To om89: 7426 km on bearing 055, at pixel 16,5",
+      "To -60,13.4: 12509 km on bearing 180, off the map",
+      "To om89: 7426 km on bearing 055, at pixel 16,5",
+    ]
+  })
+}
+
+test "a bad --to is refused, and no file is written" with scenarios {
+  receivers = each("--to IO91 --to IO91wy", "--to 90.5,0", "--to=")
+  complaint = "--to must be LAT,LON from -90,-180 to 90,180, or a locator like IO91 or IO91wm"
+  with_tool(() => {
+    expect run_command("--lat 52.5 --lon 13.4 -f 18.1 {receivers} -o map.ppm")
+      == CommandResult { exit_code: 2, stderr: "skipmap: {complaint} (see --help)\n" }
+    expect read_file_bytes("map.ppm") is none
+  })
+}

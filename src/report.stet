@@ -1,9 +1,10 @@
 // The text that's printed beside the map.
 import codec
 import ./coverage { View }
-import ./earth { Site }
+import ./earth { Polar, Site }
 import ./grid
 import ./palette { Zone }
+import ./receiver { Receiver }
 import ./signal { Hops, Signal }
 
 table Compass | label: Str | bearing: Int {
@@ -67,6 +68,27 @@ pub fn legend(view: View, max_hops: Hops, has_grid: Bool = false) -> Text {
   text
 }
 
+fn describe_place(view: View, place: Polar) -> Text {
+  degrees = place.bearing.floor_mod(360.0).round().to_int() else panic("a bearing is finite")
+  on_map = match view.pixel_at(place) {
+    some(pixel) => "at pixel {pixel.column},{pixel.row}"
+    none => "off the map"
+  }
+
+  "{place.distance_km.to_fixed(0)} km on bearing {(degrees % 360).zero_pad(3)}, {on_map}"
+}
+
+// A block for each receiver, after a blank line.
+pub fn receiver_blocks(transmitter: Site, view: View, receivers: [Receiver]) -> Text {
+  var text = ""
+  for receiver in receivers {
+    place = transmitter.path_to(receiver.site())
+    text.add("\nTo {receiver}: {describe_place(view, place)}\n")
+  }
+
+  text
+}
+
 test "the legend lists black only if the map's corners pass the antipode" {
   expect legend(View { width: 800, height: 800, range_km: 15_000 }, 1).ends_with("#000000 black\n")
   expect not legend(View { width: 800, height: 800, range_km: 14_000 }, 1).contains("black")
@@ -101,4 +123,15 @@ test "the legend gives this map's own range and ring spacing" {
 
 test "skip distances line up on the right" {
   expect describe_skip(5) == "   5 km" and describe_skip(1127) == "1127 km"
+}
+
+test "a distance and a bearing are the nearest whole ones, and no bearing is 360" {
+  view = View { width: 1, height: 1, range_km: 1 }
+  (bearing, distance_km, text) = each(
+    (-0.4, 7.4, "7 km on bearing 000"),
+    (-0.6, 7.6, "8 km on bearing 359"),
+    (54.6, 20_015.08, "20015 km on bearing 055"),
+    (-179.7, 100.0, "100 km on bearing 180"),
+  )
+  expect describe_place(view, Polar { bearing, distance_km }) == "{text}, off the map"
 }
