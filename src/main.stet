@@ -64,7 +64,13 @@ claim before deliver(out, image, text) {
   any cli.read<Options>(_, _, _, _, _) returned options {
     skips = report.skip_table(options.asked_signal(), options.asked_site())
     legend = report.legend(options.asked_view(), options.max_hops, has_grid: options.grid)
-    blocks = report.receiver_blocks(options.asked_site(), options.asked_view(), options.receivers)
+    blocks = report.receiver_blocks(
+      options.asked_signal(),
+      options.asked_site(),
+      options.max_hops,
+      options.asked_view(),
+      options.receivers,
+    )
     out == options.out.path()
       and options.is_asked_map(image)
       and text == "{skips}\n{legend}{blocks}"
@@ -160,7 +166,7 @@ fn main() -> u8 {
   if options.grid { grid.overlay(edit image, view) }
 
   legend = report.legend(view, options.max_hops, has_grid: options.grid)
-  blocks = report.receiver_blocks(transmitter, view, options.receivers)
+  blocks = report.receiver_blocks(signal, transmitter, options.max_hops, view, options.receivers)
   text = "{report.skip_table(signal, transmitter)}\n{legend}{blocks}"
   deliver(options.out.path(), image.encode(), text) catch e { return io.report(1, "skipmap: {e}") }
 

@@ -357,3 +357,16 @@ test "a bad --to is refused, and no file is written" with scenarios {
     expect read_file_bytes("map.ppm") is none
   })
 }
+
+test "a block says whether the receiver hears the signal, even off the map" with scenarios {
+  (place, verdict) = each(
+    ("0,27", "Heard by 1 hop"),
+    ("-60,0", "Heard by 2 hops"),
+    ("0,-9", "Not heard: skip zone"),
+    ("40,-0.2", "Not heard: unreachable"),
+  )
+  with_tool(() => {
+    run = run_command("--lat 0 --lon 0 -f 22 --lumpiness 0 --size 1 --range 5000 --to {place} -o m")
+    expect run.stdout.contains("\n  {verdict}\n")
+  })
+}

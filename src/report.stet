@@ -5,6 +5,7 @@ import ./earth { Polar, Site }
 import ./grid
 import ./palette { Zone }
 import ./receiver { Receiver }
+import ./reception { Reception }
 import ./signal { Hops, Signal }
 
 table Compass | label: Str | bearing: Int {
@@ -78,12 +79,27 @@ fn describe_place(view: View, place: Polar) -> Text {
   "{place.distance_km.to_fixed(0)} km on bearing {(degrees % 360).zero_pad(3)}, {on_map}"
 }
 
+fn describe_reception(reception: Reception) -> Text {
+  match reception {
+    :heard(hops) => "Heard by {hops.with_noun("hop", "hops")}"
+    :skip => "Not heard: skip zone"
+    :unreachable => "Not heard: unreachable"
+  }
+}
+
 // A block for each receiver, after a blank line.
-pub fn receiver_blocks(transmitter: Site, view: View, receivers: [Receiver]) -> Text {
+pub fn receiver_blocks(
+  signal: Signal,
+  transmitter: Site,
+  max_hops: Hops,
+  view: View,
+  receivers: [Receiver],
+) -> Text {
   var text = ""
   for receiver in receivers {
     place = transmitter.path_to(receiver.site())
     text.add("\nTo {receiver}: {describe_place(view, place)}\n")
+    text.add("  {describe_reception(reception.at(signal, transmitter, max_hops, place))}\n")
   }
 
   text

@@ -1,0 +1,46 @@
+import ./coverage { View }
+import ./layer { Layer }
+import ./palette
+
+fn berlin() -> Site { Site(52.5, 13.4) }
+
+test "the skip zone ends at the skip distance, and a gap beyond it is unreachable" {
+  // By the textbook, one hop lands from 3,814.6 to 3,835.8 km.
+  signal = Signal { frequency_mhz: 23.6075, layer: Layer(7.0, 300.0, 0.0, 0) }
+  (distance_km, reception) = each(
+    (0.0, Reception.skip),
+    (3814.5, Reception.skip),
+    (3814.9, Reception.heard(1)),
+    (3836.0, Reception.unreachable),
+    (7650.0, Reception.heard(2)),
+    (11_475.0, Reception.unreachable),
+  )
+  expect at(signal, berlin(), 2, Polar { bearing: 10.0, distance_km }) == reception
+}
+
+test "a spot goes by its own bearing, and one where nothing lands has no skip zone" {
+  signal = Signal { frequency_mhz: 23.72, layer: Layer(7.0, 300.0, 0.6, 1) }
+  expect at(signal, berlin(), 4, Polar { bearing: 90.0, distance_km: 1500.0 }) == :skip
+  expect at(signal, berlin(), 4, Polar { bearing: 0.0, distance_km: 1500.0 }) == :unreachable
+}
+
+type SmallSide = Int where 1 <= it <= 6
+
+test "a spot at a pixel's center has that pixel's hop count" (
+  seed: u64,
+  max_hops: Hops,
+  width: SmallSide,
+  height: SmallSide,
+  range_km: coverage.Range,
+) {
+  signal = Signal { frequency_mhz: 14.0, layer: Layer(7.0, 300.0, 0.6, seed) }
+  view = View { width, height, range_km }
+  for i, color in coverage.draw(signal, berlin(), max_hops, view).pixels {
+    place = view.center_of(i % width, i / width)
+    if place.distance_km > earth.antipode_km { continue }
+    reception = at(signal, berlin(), max_hops, place)
+    for hops in 1..=12 {
+      expect (reception == :heard(hops)) == (color == palette.swatch(:reached(hops)).color)
+    }
+  }
+}
