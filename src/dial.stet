@@ -1,0 +1,32 @@
+// Frequencies in steps of 0.01 MHz, as they're printed.
+import big { Integer }
+
+// The options put no bound on a frequency, so an Int wouldn't hold every one.
+pub data Step { hundredths: Integer }
+
+pub fn Step.printed(self) -> Text {
+  digits = @hundredths.decimal().pad_start(3, '0')
+  "{digits[..digits.size - 2]}.{digits[digits.size - 2..]}"
+}
+
+// Judges a step as `--frequency` would read it back. Multiplying the limit by 100 could be a step
+// off, since 4.35 * 100 is 434.99999999999994.
+fn Step.is_within(self, limit_mhz: F64) -> Bool {
+  @printed().to_float() is some(mhz) and mhz <= limit_mhz
+}
+
+// Returns the highest step that's within the limit, which is 0.00 for a limit under 0.01 MHz.
+pub fn round_down(limit_mhz: F64) -> Step {
+  var low = Integer.from_int(0), high = Integer.from_int(1)
+  while Step { hundredths: high }.is_within(limit_mhz) {
+    low = high
+    high = high.mul_int(2)
+  }
+
+  while high != low.add_int(1) {
+    middle = low.add(high).shr(1)
+    if Step { hundredths: middle }.is_within(limit_mhz) { low = middle } else { high = middle }
+  }
+
+  Step { hundredths: low }
+}
