@@ -9,6 +9,8 @@ pub fn Step.printed(self) -> Text {
   "{digits[..digits.size - 2]}.{digits[digits.size - 2..]}"
 }
 
+pub fn Step.next(self) -> Step { Step { hundredths: @hundredths.add_int(1) } }
+
 // Judges a step as `--frequency` would read it back. Multiplying the limit by 100 could be a step
 // off, since 4.35 * 100 is 434.99999999999994.
 fn Step.is_within(self, limit_mhz: F64) -> Bool {
@@ -17,16 +19,16 @@ fn Step.is_within(self, limit_mhz: F64) -> Bool {
 
 // Returns the highest step that's within the limit, which is 0.00 for a limit under 0.01 MHz.
 pub fn round_down(limit_mhz: F64) -> Step {
-  var low = Integer.from_int(0), high = Integer.from_int(1)
-  while Step { hundredths: high }.is_within(limit_mhz) {
-    low = high
-    high = high.mul_int(2)
+  var low = Step { hundredths: Integer.from_int(0) }, high = low.next()
+  while high.is_within(limit_mhz) {
+    doubled = Step { hundredths: high.hundredths.mul_int(2) }
+    low = replace(edit high, doubled)
   }
 
-  while high != low.add_int(1) {
-    middle = low.add(high).shr(1)
-    if Step { hundredths: middle }.is_within(limit_mhz) { low = middle } else { high = middle }
+  while high != low.next() {
+    middle = Step { hundredths: low.hundredths.add(high.hundredths).shr(1) }
+    if middle.is_within(limit_mhz) { low = middle } else { high = middle }
   }
 
-  Step { hundredths: low }
+  low
 }

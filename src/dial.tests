@@ -23,5 +23,5 @@ test "a huge limit gives the last step that reads back within it" {
   limit_mhz = each(1e14, 1e17, 1e300, F64.max_value(), F64.infinity())
   step = round_down(limit_mhz)
   expect step.printed().to_float() == min(limit_mhz, F64.max_value())
-  expect not Step { hundredths: step.hundredths.add_int(1) }.is_within(limit_mhz)
+  expect not step.next().is_within(limit_mhz)
 }

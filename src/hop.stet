@@ -22,6 +22,16 @@ fn incidence(height_km: F64, length_km: F64) -> F64 {
   min(across.atan2(up), incidence_cap(height_km))
 }
 
+// How far above the horizon a hop's ray leaves. Rounding mustn't take the longest one's below zero.
+pub fn takeoff_degrees(height_km: F64, length_km: F64) -> F64 {
+  max(pi / 2.0 - incidence(height_km, length_km) - length_km / (2.0 * radius_km), 0.0).to_degrees()
+}
+
+// The secant law, for a hop that isn't too long.
+pub fn highest_mhz(patch: Patch, length_km: F64) -> F64 {
+  patch.critical_mhz / incidence(patch.height_km, length_km).cos()
+}
+
 // Whether the patch above a hop's midpoint returns this frequency to the hop's far end.
 pub fn is_usable(frequency_mhz: F64, patch: Patch, length_km: F64) -> Bool {
   spec angle = incidence(patch.height_km, length_km)
@@ -29,6 +39,5 @@ pub fn is_usable(frequency_mhz: F64, patch: Patch, length_km: F64) -> Bool {
   claim result == (obeys_secant_law and length_km <= longest_km(patch.height_km))
 
   // Capping the angle isn't enough: a longer hop's ray would have to pass through the ground.
-  length_km <= longest_km(patch.height_km)
-    and frequency_mhz <= patch.critical_mhz / incidence(patch.height_km, length_km).cos()
+  length_km <= longest_km(patch.height_km) and frequency_mhz <= highest_mhz(patch, length_km)
 }

@@ -41,6 +41,7 @@ test "the angle and the highest frequency match a ray's" (height: Height, takeof
   height_km = F64(height)
   (length_km, angle) = shoot_ray(height_km, F64(takeoff))
   expect incidence(height_km, length_km).is_near(angle, 1e-9)
+  expect takeoff_degrees(height_km, length_km).is_near(F64(takeoff), 1e-9)
 
   // A ray along the horizon is right at the limit, so step a millimeter inside it.
   inside_km = length_km - 1e-6
@@ -56,4 +57,10 @@ test "nothing does better than a ray along the horizon" (height: Height, length:
   expect longest_km(height_km).is_near(horizon_km, 1e-6)
   expect incidence(height_km, length_km) <= widest + 1e-9
   expect not is_usable(7.0001 / widest.cos(), Patch { critical_mhz: 7.0, height_km }, length_km)
+}
+
+test "the longest hop leaves along the horizon, with no minus sign" {
+  for height in 1..=2000 {
+    expect takeoff_degrees(F64(height), longest_km(F64(height))).to_fixed(1) == "0.0"
+  }
 }

@@ -1,4 +1,5 @@
 // These tests run the real main on a simulated machine.
+import big
 import codec
 import server/scenarios { CommandResult, check_all_or_nothing, read_file_bytes, run_command }
 import ./model { Model }
@@ -369,4 +370,51 @@ test "a block says whether the receiver hears the signal, even off the map" with
     run = run_command("--lat 0 --lon 0 -f 22 --lumpiness 0 --size 1 --range 5000 --to {place} -o m")
     expect run.stdout.contains("\n  {verdict}\n")
   })
+}
+
+// The highest usable frequency in a run's only block, and whether that receiver hears the run.
+fn read_block(arguments: Str) -> (Text, Bool) {
+  run = run_command("{arguments} --size 1 -o map.ppm")
+  expect run.exit_code == 0 and run.stderr == ""
+  highest = run.stdout.cut_text("Highest usable frequency: ").1 else panic("there's no block")
+  ("{highest.cut('\n').0.trim_suffix(" MHz")}", run.stdout.contains("\n  Heard by "))
+}
+
+fn expect_highest_is_exact(arguments: Str) {
+  (highest, _) = read_block("{arguments} -f 14")
+  if highest != "none" and highest != "0.00" {
+    expect read_block("{arguments} -f {highest}") == (highest, true)
+  }
+
+  hundredths = big.Nat.parse_decimal(if highest == "none" { "0" } else { highest.replace(".", "") })
+    else panic("it's a number")
+  next = hundredths.add(big.Nat.from_u64(1))
+  expect read_block("{arguments} -f {next}e-2") == (highest, false)
+}
+
+test "a receiver hears its highest usable frequency, and not 0.01 MHz more" (
+  from: (Latitude, Longitude),
+  to: (Latitude, Longitude),
+  lumpiness: Lumpiness,
+  seed: u64,
+  max_hops: Hops,
+) with scenarios {
+  places = "--lat {from.0} --lon {from.1} --to {to.0},{to.1}"
+  with_tool(() => {
+    expect_highest_is_exact("{places} --lumpiness {lumpiness} --seed {seed} --max-hops {max_hops}")
+  })
+}
+
+test "that holds right on a step, and under extreme layers" with scenarios {
+  layer_options = each(
+    "--critical 4.35 --lumpiness 0",
+    "--critical 0.29 --lumpiness 0",
+    "--critical 0.001",
+    "--critical 1e17",
+    "--critical 1e300",
+    "--layer-height 1e-300",
+    "--layer-height 1.7e308",
+  )
+  place = each("10,20", "JK55")
+  with_tool(() => expect_highest_is_exact("--lat 10 --lon 20 --to {place} {layer_options}"))
 }

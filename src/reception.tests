@@ -1,5 +1,4 @@
 import ./coverage { View }
-import ./layer { Layer }
 import ./palette
 
 fn berlin() -> Site { Site(52.5, 13.4) }

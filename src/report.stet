@@ -1,12 +1,13 @@
 // The text that's printed beside the map.
 import codec
 import ./coverage { View }
+import ./dial
 import ./earth { Polar, Site }
 import ./grid
 import ./palette { Zone }
 import ./receiver { Receiver }
 import ./reception { Reception }
-import ./signal { Hops, Signal }
+import ./signal { Hops, Limit, Signal }
 
 table Compass | label: Str | bearing: Int {
   north       | "N"        | 0
@@ -87,6 +88,28 @@ fn describe_reception(reception: Reception) -> Text {
   }
 }
 
+fn describe_limit(path: Limit?) -> Text {
+  limit = path else return "too long"
+  "up to {dial.round_down(limit.mhz).printed()} MHz, "
+    + "takeoff {limit.takeoff_degrees.to_fixed(1)} degrees, limited by hop {limit.weakest_hop}"
+}
+
+// The lines that say what a place hears, and what it could.
+fn describe_paths(signal: Signal, transmitter: Site, max_hops: Hops, place: Polar) -> Text {
+  highest = match reception.highest_usable(signal.layer, transmitter, max_hops, place) {
+    some(step) => "{step.printed()} MHz"
+    none => "none"
+  }
+
+  var text = "  {describe_reception(reception.at(signal, transmitter, max_hops, place))}\n"
+  text.add("  Highest usable frequency: {highest}\n")
+  for i, limit in reception.limits(signal.layer, transmitter, max_hops, place) {
+    text.add("  {(i + 1).with_noun("hop", "hops")}: {describe_limit(limit)}\n")
+  }
+
+  text
+}
+
 // A block for each receiver, after a blank line.
 pub fn receiver_blocks(
   signal: Signal,
@@ -99,7 +122,7 @@ pub fn receiver_blocks(
   for receiver in receivers {
     place = transmitter.path_to(receiver.site())
     text.add("\nTo {receiver}: {describe_place(view, place)}\n")
-    text.add("  {describe_reception(reception.at(signal, transmitter, max_hops, place))}\n")
+    text.add(describe_paths(signal, transmitter, max_hops, place))
   }
 
   text

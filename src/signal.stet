@@ -1,6 +1,6 @@
 // Where a signal comes down, along one route from the transmitter.
 import ./earth { Route }
-import ./hop
+import ./hop { Patch }
 import ./layer { Layer }
 
 // There's a color for each of these counts.
@@ -9,10 +9,14 @@ pub type Hops = Int where 1 <= it <= most_hops, "must be from 1 to 12"
 
 pub data Signal { frequency_mhz: F64, layer: Layer }
 
-// Whether the layer returns hop number `index`, from 0, when each hop is `length_km` long.
+// The layer above the midpoint of hop number `index`, from 0, when each hop is `length_km` long.
+fn patch_for(layer: Layer, route: Route, length_km: F64, index: Int) -> Patch {
+  layer.above(route.place_at((F64(index) + 0.5) * length_km))
+}
+
+// Whether the layer returns that hop.
 fn Signal.makes_hop(self, route: Route, length_km: F64, index: Int) -> Bool {
-  midpoint = route.place_at((F64(index) + 0.5) * length_km)
-  hop.is_usable(@frequency_mhz, @layer.above(midpoint), length_km)
+  hop.is_usable(@frequency_mhz, patch_for(@layer, route, length_km, index), length_km)
 }
 
 // Whether the signal covers the distance in exactly this many equal hops.
@@ -41,6 +45,28 @@ pub fn Signal.fewest_hops(self, route: Route, distance_km: F64, max_hops: Hops) 
   }
 
   none
+}
+
+// The most that a path carries, the first hop that sets that limit, and the angle that it leaves
+// at.
+pub data Limit { mhz: F64, weakest_hop: Hops, takeoff_degrees: F64 }
+
+// Returns none if one of the equal hops needs a ray below the horizon.
+pub fn path_limit(layer: Layer, route: Route, distance_km: F64, hops: Hops) -> Limit? {
+  length_km = distance_km / F64(hops)
+  var mhz = F64.infinity(), weakest_hop: Hops = 1
+  for index in 0..hops {
+    patch = patch_for(layer, route, length_km, index)
+    if not (length_km <= hop.longest_km(patch.height_km)) { return none }
+    carried_mhz = hop.highest_mhz(patch, length_km)
+    if carried_mhz < mhz {
+      mhz = carried_mhz
+      weakest_hop = index + 1
+    }
+  }
+
+  first = patch_for(layer, route, length_km, 0)
+  Limit { mhz, weakest_hop, takeoff_degrees: hop.takeoff_degrees(first.height_km, length_km) }
 }
 
 // No single hop is longer than this.
