@@ -126,7 +126,7 @@ fn Survey.zone_at(self, place: Polar) -> Zone {
   spec fewest = @signal.fewest_hops(@transmitter.route(place.bearing), place.distance_km, @max_hops)
   claim if result is :reached(hops) { hops <= @max_hops and fewest == hops }
   claim if result is :skip | :unreachable { fewest is none }
-  claim result is not :grid
+  claim result is not :grid | :receiver
   claim (result is :off_globe) == (place.distance_km > earth.antipode_km)
   claim every count: BearingCount {
     if @outline.is_traced(@signal, @transmitter, count) {

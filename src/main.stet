@@ -5,6 +5,7 @@ import ./coverage { Range, View }
 import ./earth { Latitude, Longitude, Site }
 import ./grid
 import ./layer { Layer, Lumpiness, Positive }
+import ./marker
 import ./palette
 import ./ppm { Color, Side }
 import ./receiver { Receiver }
@@ -63,7 +64,12 @@ Options is cli.Cli {
 claim before deliver(out, image, text) {
   any cli.read<Options>(_, _, _, _, _) returned options {
     skips = report.skip_table(options.asked_signal(), options.asked_site())
-    legend = report.legend(options.asked_view(), options.max_hops, has_grid: options.grid)
+    legend = report.legend(
+      options.asked_view(),
+      options.max_hops,
+      has_grid: options.grid,
+      has_receivers: options.receivers.size > 0,
+    )
     blocks = report.receiver_blocks(
       options.asked_signal(),
       options.asked_site(),
@@ -94,6 +100,8 @@ spec fn Options.asked_view(self) -> View {
 
 spec fn Options.asked_color(self, column: Int, row: Int) -> Color {
   view = @asked_view()
+  centers = marker.centers(@asked_site(), view, @receivers)
+  if marker.is_marked(centers, column, row) { return palette.swatch(:receiver).color }
   if @grid and grid.is_on_grid(view, column, row) { return palette.swatch(:grid).color }
   count = coverage.bearing_count(@asked_signal(), view)
   place = view.center_of(column, row)
@@ -164,8 +172,14 @@ fn main() -> u8 {
   view = View { width: options.size.width, height: options.size.height, range_km: options.range }
   var image = coverage.draw(signal, transmitter, options.max_hops, view)
   if options.grid { grid.overlay(edit image, view) }
+  marker.overlay(edit image, marker.centers(transmitter, view, options.receivers))
 
-  legend = report.legend(view, options.max_hops, has_grid: options.grid)
+  legend = report.legend(
+    view,
+    options.max_hops,
+    has_grid: options.grid,
+    has_receivers: not options.receivers.is_empty(),
+  )
   blocks = report.receiver_blocks(signal, transmitter, options.max_hops, view, options.receivers)
   text = "{report.skip_table(signal, transmitter)}\n{legend}{blocks}"
   deliver(options.out.path(), image.encode(), text) catch e { return io.report(1, "skipmap: {e}") }

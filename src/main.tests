@@ -418,3 +418,24 @@ test "that holds right on a step, and under extreme layers" with scenarios {
   place = each("10,20", "JK55")
   with_tool(() => expect_highest_is_exact("--lat 10 --lon 20 --to {place} {layer_options}"))
 }
+
+test "markers go over the grid, and nothing else in the image changes" with scenarios {
+  // The pixels are 500 km apart. The last receiver is one pixel off the map, so it has no marker.
+  options = "--lat 0 --lon 0 -f 14 --size 21x1 --range 250 --grid"
+  with_tool(() => {
+    var expected = saved_map(options)
+    for column in [3, 4, 9, 12, 17, 18] {
+      at = "P6\n21 1\n255\n".size + 3 * column
+      for i, byte in [u8(255), 100, 0] { expected[at + i] = byte }
+    }
+
+    expect saved_map("{options} --to 0,-9 --to 0,13.5 --to 0,49.5") == expected
+  })
+}
+
+test "the legend lists the marker after unreachable, even if none is on the map" with scenarios {
+  with_tool(() => {
+    run = run_command("--lat 0 --lon 0 -f 14 --size 1 --range 1 --grid --to IO91 -o map.ppm")
+    expect run.stdout.contains("dark gray\nreceiver           #ff6400 orange\ngrid ")
+  })
+}

@@ -8,6 +8,7 @@ pub type Zone =
   | unreachable  // anywhere else that the signal doesn't land
   | off_globe    // beyond the antipode, which a wide map's corners can be
   | grid         // a ring or a line that's drawn over the map
+  | receiver     // the marker that's drawn around one
 
 pub data Swatch { name: Text, color: Color }
 
@@ -34,6 +35,7 @@ pub table swatch(zone: Zone) -> Swatch {
   :unreachable => rgb("dark gray", 42, 47, 62)
   :off_globe   => rgb("black", 0, 0, 0)
   :grid        => rgb("white", 255, 255, 255)
+  :receiver    => rgb("orange", 255, 100, 0)
 }
 
 pub proof fn no_color_is_shared(a: Zone, b: Zone) {

@@ -45,6 +45,7 @@ fn describe_zone(zone: Zone) -> Text {
     :unreachable => "unreachable"
     :off_globe => "past the antipode"
     :grid => "grid"
+    :receiver => "receiver"
   }
 }
 
@@ -55,12 +56,18 @@ fn legend_line(zone: Zone) -> Text {
 }
 
 // Gives the map's scale, and the colors that it can have.
-pub fn legend(view: View, max_hops: Hops, has_grid: Bool = false) -> Text {
+pub fn legend(
+  view: View,
+  max_hops: Hops,
+  has_grid: Bool = false,
+  has_receivers: Bool = false,
+) -> Text {
   var text = "The transmitter is at the center, north is up, and the nearest edge is "
   text.add("{view.range_km} km away.\n")
   for hops in 1..=max_hops { text.add(legend_line(:reached(hops))) }
   text.add(legend_line(:skip))
   text.add(legend_line(:unreachable))
+  if has_receivers { text.add(legend_line(:receiver)) }
   if view.passes_antipode() { text.add(legend_line(:off_globe)) }
   if has_grid {
     text.add(legend_line(:grid))
