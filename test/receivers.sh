@@ -1,0 +1,286 @@
+#!/bin/sh
+# Tests --to with the built program, $PROGRAM. It runs in an empty folder.
+set -eu
+
+# Compares all that a run prints with standard input.
+expect_text() {
+  "$PROGRAM" "$@" -o map.ppm > out < /dev/null
+  diff - out
+}
+
+# Heard, in the skip zone and unreachable, with a grid.
+expect_text --lat 52.5 --lon 13.4 -f 18.1 --grid \
+  --to OM89 --to 51.5,-0.1 --to GN37 --to FN31pr --to -17,12 <<'END'
+Bearing  Skip distance
+N  000   1806 km
+NE 045   1203 km
+E  090   1113 km
+SE 135   1173 km
+S  180   1962 km
+SW 225   2130 km
+W  270   1968 km
+NW 315   1835 km
+
+The transmitter is at the center, north is up, and the nearest edge is 10000 km away.
+1 hop              #fad750 yellow
+2 hops             #78c864 green
+3 hops             #28a0a0 teal
+4 hops             #3c6ec8 blue
+skip zone          #be3237 red
+unreachable        #2a2f3e dark gray
+receiver           #ff6400 orange
+grid               #ffffff white
+The rings are 2000 km apart.
+
+To OM89: 7426 km on bearing 055, at pixel 642,228
+  Heard by 2 hops
+  Highest usable frequency: 23.72 MHz
+  1 hop: too long
+  2 hops: up to 22.09 MHz, takeoff 1.7 degrees, limited by hop 1
+  3 hops: up to 23.72 MHz, takeoff 8.3 degrees, limited by hop 2
+  4 hops: up to 18.27 MHz, takeoff 14.3 degrees, limited by hop 2
+
+To 51.5,-0.1: 929 km on bearing 268, at pixel 362,400
+  Not heard: skip zone
+  Highest usable frequency: 11.53 MHz
+  1 hop: up to 11.53 MHz, takeoff 30.6 degrees, limited by hop 1
+  2 hops: up to 8.04 MHz, takeoff 50.3 degrees, limited by hop 2
+  3 hops: up to 7.27 MHz, takeoff 61.1 degrees, limited by hop 3
+  4 hops: up to 6.95 MHz, takeoff 67.5 degrees, limited by hop 3
+
+To GN37: 4609 km on bearing 291, at pixel 227,334
+  Not heard: unreachable
+  Highest usable frequency: 17.85 MHz
+  1 hop: too long
+  2 hops: up to 17.85 MHz, takeoff 9.6 degrees, limited by hop 1
+  3 hops: up to 12.48 MHz, takeoff 17.9 degrees, limited by hop 2
+  4 hops: up to 11.21 MHz, takeoff 24.6 degrees, limited by hop 3
+
+To FN31pr: 6229 km on bearing 296, at pixel 176,290
+  Heard by 2 hops
+  Highest usable frequency: 19.62 MHz
+  1 hop: too long
+  2 hops: up to 19.62 MHz, takeoff 3.7 degrees, limited by hop 1
+  3 hops: up to 17.26 MHz, takeoff 11.3 degrees, limited by hop 1
+  4 hops: up to 13.85 MHz, takeoff 17.3 degrees, limited by hop 2
+
+To -17,12: 7729 km on bearing 181, at pixel 392,709
+  Heard by 3 hops
+  Highest usable frequency: 18.35 MHz
+  1 hop: too long
+  2 hops: too long
+  3 hops: up to 18.35 MHz, takeoff 7.7 degrees, limited by hop 1
+  4 hops: up to 17.98 MHz, takeoff 13.3 degrees, limited by hop 1
+END
+
+# At the highest usable frequency.
+expect_text --lat 52.5 --lon 13.4 -f 23.72 --size 200 --to OM89 <<'END'
+Bearing  Skip distance
+N  000   the signal never comes down
+NE 045   1905 km
+E  090   1579 km
+SE 135   1763 km
+S  180   the signal never comes down
+SW 225   2911 km
+W  270   the signal never comes down
+NW 315   3428 km
+
+The transmitter is at the center, north is up, and the nearest edge is 10000 km away.
+1 hop              #fad750 yellow
+2 hops             #78c864 green
+3 hops             #28a0a0 teal
+4 hops             #3c6ec8 blue
+skip zone          #be3237 red
+unreachable        #2a2f3e dark gray
+receiver           #ff6400 orange
+
+To OM89: 7426 km on bearing 055, at pixel 160,57
+  Heard by 3 hops
+  Highest usable frequency: 23.72 MHz
+  1 hop: too long
+  2 hops: up to 22.09 MHz, takeoff 1.7 degrees, limited by hop 1
+  3 hops: up to 23.72 MHz, takeoff 8.3 degrees, limited by hop 2
+  4 hops: up to 18.27 MHz, takeoff 14.3 degrees, limited by hop 2
+END
+
+# At 0.01 MHz more.
+expect_text --lat 52.5 --lon 13.4 -f 23.73 --size 200 --to OM89 <<'END'
+Bearing  Skip distance
+N  000   the signal never comes down
+NE 045   1907 km
+E  090   1580 km
+SE 135   1764 km
+S  180   the signal never comes down
+SW 225   2914 km
+W  270   the signal never comes down
+NW 315   3431 km
+
+The transmitter is at the center, north is up, and the nearest edge is 10000 km away.
+1 hop              #fad750 yellow
+2 hops             #78c864 green
+3 hops             #28a0a0 teal
+4 hops             #3c6ec8 blue
+skip zone          #be3237 red
+unreachable        #2a2f3e dark gray
+receiver           #ff6400 orange
+
+To OM89: 7426 km on bearing 055, at pixel 160,57
+  Not heard: unreachable
+  Highest usable frequency: 23.72 MHz
+  1 hop: too long
+  2 hops: up to 22.09 MHz, takeoff 1.7 degrees, limited by hop 1
+  3 hops: up to 23.72 MHz, takeoff 8.3 degrees, limited by hop 2
+  4 hops: up to 18.27 MHz, takeoff 14.3 degrees, limited by hop 2
+END
+
+# A smooth layer's hops tie. One bearing rounds to north, and one receiver is off the map.
+expect_text --lat 0 --lon 0 -f 22 --lumpiness 0 --max-hops 3 --size 301x201 --range 5000 \
+  --to 0,27 --to 0,-9 --to 40,-0.2 --to -60,0 <<'END'
+Bearing  Skip distance
+N  000   2583 km
+NE 045   2583 km
+E  090   2583 km
+SE 135   2583 km
+S  180   2583 km
+SW 225   2583 km
+W  270   2583 km
+NW 315   2583 km
+
+The transmitter is at the center, north is up, and the nearest edge is 5000 km away.
+1 hop              #fad750 yellow
+2 hops             #78c864 green
+3 hops             #28a0a0 teal
+skip zone          #be3237 red
+unreachable        #2a2f3e dark gray
+receiver           #ff6400 orange
+
+To 0,27: 3002 km on bearing 090, at pixel 210,100
+  Heard by 1 hop
+  Highest usable frequency: 22.96 MHz
+  1 hop: up to 22.96 MHz, takeoff 4.2 degrees, limited by hop 1
+  2 hops: up to 16.76 MHz, takeoff 17.9 degrees, limited by hop 1
+  3 hops: up to 12.99 MHz, takeoff 28.1 degrees, limited by hop 1
+
+To 0,-9: 1001 km on bearing 270, at pixel 130,100
+  Not heard: skip zone
+  Highest usable frequency: 12.99 MHz
+  1 hop: up to 12.99 MHz, takeoff 28.1 degrees, limited by hop 1
+  2 hops: up to 9.05 MHz, takeoff 48.4 degrees, limited by hop 1
+  3 hops: up to 7.99 MHz, takeoff 59.6 degrees, limited by hop 1
+
+To 40,-0.2: 4448 km on bearing 000, at pixel 150,11
+  Not heard: unreachable
+  Highest usable frequency: 20.73 MHz
+  1 hop: too long
+  2 hops: up to 20.73 MHz, takeoff 9.7 degrees, limited by hop 1
+  3 hops: up to 16.63 MHz, takeoff 18.2 degrees, limited by hop 1
+
+To -60,0: 6672 km on bearing 180, off the map
+  Heard by 2 hops
+  Highest usable frequency: 23.39 MHz
+  1 hop: too long
+  2 hops: up to 23.39 MHz, takeoff 2.4 degrees, limited by hop 1
+  3 hops: up to 20.73 MHz, takeoff 9.7 degrees, limited by hop 1
+END
+
+# The transmitter's own place, and its antipode.
+expect_text --lat 10 --lon 20 -f 4.35 --critical 4.35 --lumpiness 0 --max-hops 2 --size 100 --range 20016 \
+  --to 10,20 --to -10,-160 <<'END'
+Bearing  Skip distance
+N  000      0 km (no skip zone)
+NE 045      0 km (no skip zone)
+E  090      0 km (no skip zone)
+SE 135      0 km (no skip zone)
+S  180      0 km (no skip zone)
+SW 225      0 km (no skip zone)
+W  270      0 km (no skip zone)
+NW 315      0 km (no skip zone)
+
+The transmitter is at the center, north is up, and the nearest edge is 20016 km away.
+1 hop              #fad750 yellow
+2 hops             #78c864 green
+skip zone          #be3237 red
+unreachable        #2a2f3e dark gray
+receiver           #ff6400 orange
+past the antipode  #000000 black
+
+To 10,20: 0 km on bearing 000, at pixel 50,50
+  Heard by 1 hop
+  Highest usable frequency: 4.35 MHz
+  1 hop: up to 4.35 MHz, takeoff 90.0 degrees, limited by hop 1
+  2 hops: up to 4.35 MHz, takeoff 90.0 degrees, limited by hop 1
+
+To -10,-160: 20015 km on bearing 000, at pixel 50,0
+  Not heard: unreachable
+  Highest usable frequency: none
+  1 hop: too long
+  2 hops: too long
+END
+
+# Locators of six characters, across the date line.
+expect_text --lat -33.9 --lon 151.2 -f 14.2 --seed 7 --max-hops 6 --size 400x300 \
+  --to -36.85,174.76 --to bl11BH --to io91wm <<'END'
+Bearing  Skip distance
+N  000    841 km
+NE 045   1050 km
+E  090   1142 km
+SE 135   1187 km
+S  180   1076 km
+SW 225   1558 km
+W  270   1115 km
+NW 315    985 km
+
+The transmitter is at the center, north is up, and the nearest edge is 10000 km away.
+1 hop              #fad750 yellow
+2 hops             #78c864 green
+3 hops             #28a0a0 teal
+4 hops             #3c6ec8 blue
+5 hops             #875ac8 violet
+6 hops             #cd64be magenta
+skip zone          #be3237 red
+unreachable        #2a2f3e dark gray
+receiver           #ff6400 orange
+
+To -36.85,174.76: 2156 km on bearing 105, at pixel 231,158
+  Heard by 1 hop
+  Highest usable frequency: 20.87 MHz
+  1 hop: up to 20.87 MHz, takeoff 10.9 degrees, limited by hop 1
+  2 hops: up to 13.73 MHz, takeoff 26.2 degrees, limited by hop 1
+  3 hops: up to 10.91 MHz, takeoff 36.7 degrees, limited by hop 1
+  4 hops: up to 9.45 MHz, takeoff 44.9 degrees, limited by hop 2
+  5 hops: up to 8.73 MHz, takeoff 51.2 degrees, limited by hop 2
+  6 hops: up to 8.22 MHz, takeoff 56.2 degrees, limited by hop 2
+
+To bl11BH: 8168 km on bearing 049, at pixel 292,69
+  Heard by 4 hops
+  Highest usable frequency: 15.06 MHz
+  1 hop: too long
+  2 hops: too long
+  3 hops: up to 14.07 MHz, takeoff 7.2 degrees, limited by hop 3
+  4 hops: up to 15.06 MHz, takeoff 12.4 degrees, limited by hop 4
+  5 hops: up to 14.14 MHz, takeoff 16.8 degrees, limited by hop 2
+  6 hops: up to 12.77 MHz, takeoff 20.6 degrees, limited by hop 2
+
+To io91wm: 16995 km on bearing 319, off the map
+  Heard by 5 hops
+  Highest usable frequency: 20.74 MHz
+  1 hop: too long
+  2 hops: too long
+  3 hops: too long
+  4 hops: too long
+  5 hops: up to 20.74 MHz, takeoff 1.5 degrees, limited by hop 3
+  6 hops: up to 15.50 MHz, takeoff 4.7 degrees, limited by hop 2
+END
+
+# Thousands of receivers each get a block, which goes wherever the rest of the text does.
+receivers=$(for field in A B C D E F G H I J K L M N O P Q R; do
+  for square in $(seq -w 0 99); do echo "--to ${field}E$square --to J$field${square}xx"; done
+done)
+many() { "$PROGRAM" --lat 52 --lon 13 -f 14 --max-hops 12 --size 200 $receivers "$@"; }
+many -o many.ppm > text
+test "$(grep -c '^To ' text)" = 3600
+many -o /dev/stdout > out 2> err
+cmp out many.ppm
+cmp err text
+many -o /dev/stdout > merged.ppm 2>&1
+cmp merged.ppm many.ppm
