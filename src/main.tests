@@ -439,3 +439,70 @@ test "the legend lists the marker after unreachable, even if none is on the map"
     expect run.stdout.contains("dark gray\nreceiver           #ff6400 orange\ngrid ")
   })
 }
+
+// Compares a run that has these receivers with one that has none, and the rest with the model.
+fn expect_receivers_agree(model: Model, receivers: [(F64, F64)]) {
+  plain = run_command("{model.arguments()} -o plain.ppm").stdout
+  var expected_text = plain.replace("dark gray\n", "dark gray\nreceiver           #ff6400 orange\n")
+  var arguments = model.arguments()
+  for (latitude, longitude) in receivers {
+    arguments.add(" --to {latitude},{longitude}")
+    expected_text.add("\n{model.block(latitude, longitude)}")
+  }
+
+  var expected_file = read_file_bytes("plain.ppm") else panic("the map wasn't saved")
+  start = expected_file.size - 3 * model.width * model.height
+  for i in 0..model.width * model.height {
+    if not model.is_marked(receivers, i % model.width, i / model.width) { continue }
+    for channel, byte in [u8(255), 100, 0] { expected_file[start + 3 * i + channel] = byte }
+  }
+
+  expect run_command("{arguments} -o map.ppm") == CommandResult { stdout: expected_text }
+  expect read_file_bytes("map.ppm") == expected_file
+}
+
+test "receivers all over the globe agree with the model" with scenarios {
+  latitude = each(52.0, 0.0, -90.0)
+  model = Model { latitude, longitude: 10.0, frequency_mhz: 14.0, width: 60, height: 41 }
+  var receivers: List<(F64, F64)> = [(latitude, 10.0), (-latitude, -170.0), (latitude + 3.0, 15.0)]
+  for north in [-90.0, -71.0, -33.0, 0.0, 45.0, 89.0] {
+    for east in [-180.0, -80.0, 10.0, 33.0, 100.0] { receivers.push((north, east)) }
+  }
+
+  with_tool(() => expect_receivers_agree(model, receivers))
+}
+
+// The model rounds differently, so it can't judge a near tie. Whole numbers keep clear of those.
+type WholeLatitude = Int where -90 <= it <= 90
+type WholeLongitude = Int where -180 <= it <= 180
+type Tenths = Int where 0 <= it <= 10
+type WholePlaces = List<(WholeLatitude, WholeLongitude)> where 1 <= it.size <= 6
+
+test "generated receivers agree with the model too" (
+  from: (WholeLatitude, WholeLongitude),
+  to: WholePlaces,
+  frequency: Megahertz,
+  layer_height: Kilometers,
+  lumpiness: Tenths,
+  seed: u64,
+  max_hops: Hops,
+  width: SmallSide,
+  height: SmallSide,
+  range_km: Range,
+) with scenarios {
+  model = Model {
+    latitude: F64(from.0),
+    longitude: F64(from.1),
+    frequency_mhz: F64(frequency),
+    critical_mhz: 7.5051,
+    height_km: F64(layer_height),
+    lumpiness: F64(lumpiness) / 10.0,
+    seed,
+    max_hops,
+    width,
+    height,
+    range_km,
+  }
+
+  with_tool(() => expect_receivers_agree(model, to.map(place => (F64(place.0), F64(place.1)))))
+}

@@ -105,3 +105,81 @@ pub fn Model.locate(self, column: Int, row: Int) -> (F64, F64) {
   bearing = (90.0 - north.atan2(east).to_degrees()).floor_mod(360.0)
   (bearing, (east * east + north * north).sqrt() * @pixel_km())
 }
+
+// Returns the bearing, from 0 to 360, and the distance of a place. It turns the globe until the
+// transmitter is at 0 N 0 E.
+fn Model.path_to(self, latitude: F64, longitude: F64) -> (F64, F64) {
+  (level, z) = turned(1.0, 0.0, latitude)
+  (outward, east) = turned(level, 0.0, longitude - @longitude)
+  (up, north) = turned(outward, z, -@latitude)
+  aside_km = radius_km * east.hypot(north)
+  if aside_km < 0.001 { return (0.0, radius_km * up.sign().acos()) }
+  ((90.0 - north.atan2(east).to_degrees()).floor_mod(360.0), radius_km * up.acos())
+}
+
+// Returns the column and the row. The nudge settles a place that's on a border.
+fn Model.pixel_of(self, latitude: F64, longitude: F64) -> (Int, Int)? {
+  (bearing, distance_km) = @path_to(latitude, longitude)
+  (north, east) = turned(distance_km / @pixel_km(), 0.0, bearing)
+  (x, y) = (F64(@width) / 2.0 + east + 1e-7, F64(@height) / 2.0 - north + 1e-7)
+  if x < 0.0 or y < 0.0 { return none }
+  (try x.to_int(0, @width - 1), try y.to_int(0, @height - 1))
+}
+
+pub fn Model.is_marked(self, receivers: [(F64, F64)], column: Int, row: Int) -> Bool {
+  steps_away = receivers.filter_map(((latitude, longitude)) => {
+    (x, y) = try @pixel_of(latitude, longitude)
+    max((x - column).abs(), (y - row).abs())
+  })
+
+  not steps_away.has(0) and (steps_away.has(4) or steps_away.has(5))
+}
+
+// Returns each hop's highest frequency and takeoff angle, which is negative if it's too long.
+fn Model.rays(self, bearing: F64, distance_km: F64, hops: Int) -> List<(F64, F64)> {
+  length_km = distance_km / F64(hops)
+  half_arc = length_km / 2.0 / radius_km
+  List.filled_by(hops, index => {
+    (critical_mhz, height_km) = @layer_at(bearing, F64(index) * length_km + length_km / 2.0)
+    x = (radius_km + height_km) * half_arc.sin()
+    y = (radius_km + height_km) * half_arc.cos() - radius_km
+    mhz = critical_mhz * x.hypot(y) / (x * half_arc.sin() + y * half_arc.cos())
+    (mhz, y.atan2(x).to_degrees())
+  })
+}
+
+fn counted(hops: Int) -> Text {
+  if hops == 1 { "1 hop" } else { "{hops} hops" }
+}
+
+pub fn Model.block(self, latitude: F64, longitude: F64) -> Text {
+  (bearing, distance_km) = @path_to(latitude, longitude)
+  degrees = if bearing >= 359.5 { "000" } else { bearing.to_fixed(0).pad_start(3, '0') }
+  on_map = @pixel_of(latitude, longitude).map(((x, y)) => "at pixel {x},{y}") else "off the map"
+  verdict = if @fewest_hops(bearing, distance_km) is some(hops) {
+    "Heard by {counted(hops)}"
+  } else if @skip_km(bearing) is some(km) and distance_km < F64(km) {
+    "Not heard: skip zone"
+  } else {
+    "Not heard: unreachable"
+  }
+
+  var lines = "", figures = List<F64>()
+  for hops in 1..=@max_hops {
+    rays = @rays(bearing, distance_km, hops)
+    if rays.any(ray => ray.1 < 0.0) {
+      lines.add("  {counted(hops)}: too long\n")
+      continue
+    }
+
+    weakest = rays.find_min_by(ray => ray.0) else panic("there's a hop")
+    mhz = (100.0 * rays[weakest].0).floor() / 100.0
+    figures.push(mhz)
+    lines.add("  {counted(hops)}: up to {mhz.to_fixed(2)} MHz, ")
+    lines.add("takeoff {rays[0].1.to_fixed(1)} degrees, limited by hop {weakest + 1}\n")
+  }
+
+  highest = figures.max().map(mhz => "{mhz.to_fixed(2)} MHz") else "none"
+  "To {latitude},{longitude}: {distance_km.to_fixed(0)} km on bearing {degrees}, {on_map}\n"
+    + "  {verdict}\n  Highest usable frequency: {highest}\n{lines}"
+}
