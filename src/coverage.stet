@@ -159,6 +159,9 @@ pub fn draw(signal: Signal, transmitter: Site, max_hops: Hops, view: View) -> Im
     }
   }
 
+  // The marker's color is kept for markers.
+  claim every color in result.pixels { color != palette.swatch(:receiver).color }
+
   survey = Survey { signal, transmitter, max_hops, outline: Outline(signal, transmitter, view) }
   pixels = parallel.filled_by(view.width * view.height, i => {
     palette.swatch(survey.zone_at(view.center_of(i % view.width, i / view.width))).color

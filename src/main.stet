@@ -68,7 +68,7 @@ claim before deliver(out, image, text) {
       options.asked_view(),
       options.max_hops,
       has_grid: options.grid,
-      has_receivers: options.receivers.size > 0,
+      has_receivers: not options.receivers.is_empty(),
     )
     blocks = report.receiver_blocks(
       options.asked_signal(),
@@ -118,6 +118,19 @@ spec fn Options.is_asked_map(self, file: [u8]) -> Bool {
       Color { red: file[at], green: file[at + 1], blue: file[at + 2] }
         == @asked_color(i % @size.width, i / @size.width)
     }
+}
+
+fn Options.map_file(self, signal: Signal, transmitter: Site, view: View) -> List<u8> {
+  proved require identical(signal, @asked_signal())
+    and identical(transmitter, @asked_site())
+    and view == @asked_view()
+  claim @is_asked_map(result)
+
+  var image = coverage.draw(signal, transmitter, @max_hops, view)
+  if @grid { grid.overlay(edit image, view) }
+  marker.overlay(edit image, marker.centers(transmitter, view, @receivers))
+  prove every i, color in image.pixels { color == @asked_color(i % view.width, i / view.width) }
+  image.encode()
 }
 
 // A claim can't write out a path, so these name them.
@@ -170,10 +183,7 @@ fn main() -> u8 {
   }
 
   view = View { width: options.size.width, height: options.size.height, range_km: options.range }
-  var image = coverage.draw(signal, transmitter, options.max_hops, view)
-  if options.grid { grid.overlay(edit image, view) }
-  marker.overlay(edit image, marker.centers(transmitter, view, options.receivers))
-
+  image = options.map_file(signal, transmitter, view)
   legend = report.legend(
     view,
     options.max_hops,
@@ -182,7 +192,7 @@ fn main() -> u8 {
   )
   blocks = report.receiver_blocks(signal, transmitter, options.max_hops, view, options.receivers)
   text = "{report.skip_table(signal, transmitter)}\n{legend}{blocks}"
-  deliver(options.out.path(), image.encode(), text) catch e { return io.report(1, "skipmap: {e}") }
+  deliver(options.out.path(), image, text) catch e { return io.report(1, "skipmap: {e}") }
 
   0
 }

@@ -1,12 +1,25 @@
 // What one exact spot hears. Nothing here depends on the map.
+import ./coverage { BearingCount }
 import ./dial { Step }
 import ./earth { Polar, Site }
 import ./layer { Layer }
-import ./signal { Hops, Limit, Signal, path_limit }
+import ./signal {
+  Hops, Limit, Signal, highest_limit_mhz, lands_up_to_the_highest_limit, path_limit,
+}
 
 pub type Reception = heard(Hops) | skip | unreachable
 
 pub fn at(signal: Signal, transmitter: Site, max_hops: Hops, place: Polar) -> Reception {
+  // The count is the one that a pixel centered there has, on any map.
+  claim every count: BearingCount {
+    zone = coverage.zone_by_the_rules(signal, transmitter, max_hops, count, place)
+    if zone is :reached(hops) {
+      result == :heard(hops)
+    } else {
+      zone is :off_globe or result is not :heard(_)
+    }
+  }
+
   route = transmitter.route(place.bearing)
   if signal.fewest_hops(route, place.distance_km, max_hops) is some(hops) { return :heard(hops) }
   is_skipped = signal.skip_km(route) is some(km) and place.distance_km < F64(km)
@@ -21,7 +34,35 @@ pub fn limits(layer: Layer, transmitter: Site, max_hops: Hops, place: Polar) -> 
 
 // Returns none if every count is too long.
 pub fn highest_usable(layer: Layer, transmitter: Site, max_hops: Hops, place: Polar) -> Step? {
-  dial.round_down(
-    try limits(layer, transmitter, max_hops, place).filter_map(limit => limit?.mhz).max()
+  route = transmitter.route(place.bearing)
+  dial.round_down(try highest_limit_mhz(layer, route, place.distance_km, max_hops))
+}
+
+// A run at the highest usable frequency, as it's printed, is heard, and one at the next step isn't.
+pub proof fn the_highest_usable_frequency_is_exact(
+  signal: Signal,
+  transmitter: Site,
+  max_hops: Hops,
+  place: Polar,
+) {
+  claim if at(signal, transmitter, max_hops, place) returns reception
+      and highest_usable(signal.layer, transmitter, max_hops, place) returns highest {
+    is_heard = reception is :heard(_)
+    match highest {
+      some(step) => {
+        is_at_step =
+          step.hundredths.value() != 0 and step.printed().to_float() == signal.frequency_mhz
+        is_at_next = step.next().printed().to_float() == signal.frequency_mhz
+        (if is_at_step { is_heard }) and (if is_at_next { not is_heard })
+      }
+      none => not is_heard
+    }
+  }
+
+  lands_up_to_the_highest_limit(
+    signal,
+    transmitter.route(place.bearing),
+    place.distance_km,
+    max_hops,
   )
 }

@@ -1,4 +1,3 @@
-import ./coverage { View }
 import ./palette
 
 fn berlin() -> Site { Site(52.5, 13.4) }
@@ -33,7 +32,7 @@ test "a spot at a pixel's center has that pixel's hop count" (
   range_km: coverage.Range,
 ) {
   signal = Signal { frequency_mhz: 14.0, layer: Layer(7.0, 300.0, 0.6, seed) }
-  view = View { width, height, range_km }
+  view = coverage.View { width, height, range_km }
   for i, color in coverage.draw(signal, berlin(), max_hops, view).pixels {
     place = view.center_of(i % width, i / width)
     if place.distance_km > earth.antipode_km { continue }

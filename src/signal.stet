@@ -40,6 +40,8 @@ pub fn Signal.fewest_hops(self, route: Route, distance_km: F64, max_hops: Hops) 
     }
   }
 
+  claim every hops in 1..=(result else max_hops) { @lands(route, distance_km, hops) returns _ }
+
   for hops in 1..=max_hops {
     if @lands(route, distance_km, hops) { return hops }
   }
@@ -47,18 +49,26 @@ pub fn Signal.fewest_hops(self, route: Route, distance_km: F64, max_hops: Hops) 
   none
 }
 
+pub type LimitMhz = F64 where not it.is_nan()
+
 // The most that a path carries, the first hop that sets that limit, and the angle that it leaves
 // at.
-pub data Limit { mhz: F64, weakest_hop: Hops, takeoff_degrees: F64 }
+pub data Limit { mhz: LimitMhz, weakest_hop: Hops, takeoff_degrees: F64 }
 
 // Returns none if one of the equal hops needs a ray below the horizon.
 pub fn path_limit(layer: Layer, route: Route, distance_km: F64, hops: Hops) -> Limit? {
+  // The path works at just the frequencies up to its limit.
+  claim every frequency_mhz: F64 {
+    Signal { frequency_mhz, layer }.lands(route, distance_km, hops)
+      == (result is some(limit) and frequency_mhz <= limit.mhz)
+  }
+
   length_km = distance_km / F64(hops)
   var mhz = F64.infinity(), weakest_hop: Hops = 1
   for index in 0..hops {
     patch = patch_for(layer, route, length_km, index)
     if not (length_km <= hop.longest_km(patch.height_km)) { return none }
-    carried_mhz = hop.highest_mhz(patch, length_km)
+    carried_mhz: LimitMhz = hop.highest_mhz(patch, length_km)
     if carried_mhz < mhz {
       mhz = carried_mhz
       weakest_hop = index + 1
@@ -67,6 +77,36 @@ pub fn path_limit(layer: Layer, route: Route, distance_km: F64, hops: Hops) -> L
 
   first = patch_for(layer, route, length_km, 0)
   Limit { mhz, weakest_hop, takeoff_degrees: hop.takeoff_degrees(first.height_km, length_km) }
+}
+
+// The most that any count up to `max_hops` carries, or none if they're all too long.
+pub fn highest_limit_mhz(
+  layer: Layer,
+  route: Route,
+  distance_km: F64,
+  max_hops: Hops,
+) -> LimitMhz? {
+  claim if result is some(highest) {
+    any hops in 1..=max_hops {
+      path_limit(layer, route, distance_km, hops) is some(limit) and identical(limit.mhz, highest)
+    }
+  }
+
+  claim every frequency_mhz: F64 {
+    every hops in 1..=max_hops {
+      if Signal { frequency_mhz, layer }.lands(route, distance_km, hops) returns does_land {
+        if does_land { result is some(highest) and frequency_mhz <= highest }
+      }
+    }
+  }
+
+  var highest_mhz: LimitMhz? = none
+  for hops in 1..=max_hops {
+    limit = path_limit(layer, route, distance_km, hops) else continue
+    if not (highest_mhz is some(highest) and limit.mhz <= highest) { highest_mhz = limit.mhz }
+  }
+
+  highest_mhz
 }
 
 // No single hop is longer than this.
@@ -146,5 +186,27 @@ pub proof fn a_path_first_lands_after_one_hop(
 ) {
   claim if signal.lands(route, distance_km, hops) {
     signal.lands(route, distance_km / F64(hops), 1)
+  }
+}
+
+// Some count lands at just the frequencies up to the highest limit.
+pub proof fn lands_up_to_the_highest_limit(
+  signal: Signal,
+  route: Route,
+  distance_km: F64,
+  max_hops: Hops,
+) {
+  claim if signal.fewest_hops(route, distance_km, max_hops) returns fewest
+      and highest_limit_mhz(signal.layer, route, distance_km, max_hops) returns highest {
+    (fewest is not none) == (highest is some(mhz) and signal.frequency_mhz <= mhz)
+  }
+
+  prove identical(signal, Signal { frequency_mhz: signal.frequency_mhz, layer: signal.layer })
+  prove every hops in 1..=max_hops {
+    if path_limit(signal.layer, route, distance_km, hops) returns path {
+      if signal.lands(route, distance_km, hops) returns does_land {
+        does_land == (path is some(limit) and signal.frequency_mhz <= limit.mhz)
+      }
+    }
   }
 }
