@@ -43,8 +43,6 @@ fn draw_square(edit image: Image, center: Pixel, centers: Set<Pixel>) {
 
   color = palette.swatch(:receiver).color
   for row in max(center.row - outer, 0)..min(center.row + outer + 1, image.height) {
-    invariant is_drawn_to(image, old image, center, centers, row * image.width)
-
     for column in max(center.column - outer, 0)..min(center.column + outer + 1, image.width) {
       invariant is_drawn_to(image, old image, center, centers, row * image.width + column)
 
@@ -72,7 +70,6 @@ pub fn overlay(edit image: Image, centers: Set<Pixel>) {
   }
 
   for center in centers {
-    invariant image.width == old image.width and image.height == old image.height
     invariant every i, color in image.pixels {
       (column, row) = (i % image.width, i / image.width)
       is_covered = any done in centers {

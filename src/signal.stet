@@ -201,7 +201,6 @@ pub proof fn lands_up_to_the_highest_limit(
     (fewest is not none) == (highest is some(mhz) and signal.frequency_mhz <= mhz)
   }
 
-  prove identical(signal, Signal { frequency_mhz: signal.frequency_mhz, layer: signal.layer })
   prove every hops in 1..=max_hops {
     if path_limit(signal.layer, route, distance_km, hops) returns path {
       if signal.lands(route, distance_km, hops) returns does_land {
