@@ -2,8 +2,8 @@
 
 Shows how a patchy ionosphere changes where a shortwave signal can be heard. It builds a lumpy
 synthetic F2 layer, saves a PPM map that's colored by hop count, and prints the skip distance along
-eight bearings. It's for teaching, and isn't a forecast: there's no absorption, ground wave, E layer,
-or day and night.
+eight bearings. It can also say whether a given station hears you, and up to what frequency. It's for
+teaching, and isn't a forecast: there's no absorption, ground wave, E layer, or day and night.
 
 ## Running it
 
@@ -42,9 +42,38 @@ that the signal misses are dark gray. To see the textbook's rings, and then the 
 | `--size` | the map's size in pixels, as `800` or `1200x800` | 800 |
 | `--range` | km from the transmitter to the nearest edge, up to the antipode's 20016 | 10000 |
 | `--grid` | draws range rings and the eight bearings over the map, in white | off |
+| `--to` | a receiver to report on and mark, as `LAT,LON` or a Maidenhead locator. It can be repeated | |
 
 It exits with 2 for a bad option, and 1 if it can't write. The default map takes under a second. One
 of 10,000 by 10,000 pixels and 12 hops takes three minutes on four cores, and 600 MB of memory.
+
+## Does a station hear me?
+Give its place as `51.5,-0.1`, or as a locator of four or six characters in any case, such as `IO91`
+or `io91wm`, which means the center of that square.
+
+    tmp/main --lat 52.5 --lon 13.4 -f 18.1 --to OM89 -o berlin.ppm
+
+After the legend, each receiver gets a block, in the order given.
+
+    To OM89: 7426 km on bearing 055, at pixel 642,228
+      Heard by 2 hops
+      Highest usable frequency: 23.72 MHz
+      1 hop: too long
+      2 hops: up to 22.09 MHz, takeoff 1.7 degrees, limited by hop 1
+      3 hops: up to 23.72 MHz, takeoff 8.3 degrees, limited by hop 2
+      4 hops: up to 18.27 MHz, takeoff 14.3 degrees, limited by hop 2
+
+- The distance and bearing are the short path's. Within a meter of the transmitter or its antipode,
+  the bearing is north. The pixel is a column and a row from 0 at the top left, or `off the map`.
+- `Heard by` gives the fewest hops that work. Otherwise it's `Not heard: skip zone` if the receiver
+  is nearer than the skip distance on its own bearing, and else `Not heard: unreachable`.
+- A count is `too long` if one of its hops needs a ray below the horizon. Otherwise its line has the
+  highest multiple of 0.01 MHz that all its hops carry, the first hop's angle above the horizon, and
+  the hop that carries the least, counted from the transmitter (the first, on a tie).
+- The highest usable frequency is the greatest of those, or `none` if every count is too long.
+
+A receiver that's on the map gets a hollow orange square, eleven pixels wide and two thick, over the
+grid. No square covers any receiver's own pixel. A receiver adds up to about 2 ms to the run.
 
 ## What's proved
 These hold for all options, in any run that doesn't crash.
@@ -55,21 +84,28 @@ These hold for all options, in any run that doesn't crash.
 - Each pixel shows the fewest equal hops that were all judged usable, within your maximum. One that
   no path reaches is in the skip zone exactly when it's nearer than the skip distance on either of
   the two traced bearings beside it. Otherwise it's unreachable. The only exceptions are the pixels
-  past the antipode, and the grid's own if you asked for it.
-- Each hop count has one color, which nothing else on the map shares.
+  past the antipode, and those of the grid and the markers that you asked for.
+- Each hop count has one color, which nothing else on the map shares. So do the markers.
+- A pixel is a marker's exactly when it's on the square around the pixel that was found for a
+  receiver, and wasn't itself found for one.
+- At a given bearing and distance, a receiver has the hop count that a pixel centered there has on
+  any map. It hears its highest usable frequency, as that's printed and read back, unless it's 0.00.
+  It doesn't hear the next step up, or any frequency if there's none.
+- A count of hops works at exactly the frequencies up to its limit, and at none if it's too long.
 - A single hop lands at a skip distance, or in the kilometer before it. None lands at an earlier
   whole kilometer, within the distance that's searched. Wherever several hops land, a single hop of
   their length does too.
-- The table and the legend are made from the same options as the map. They're never printed to a
-  stream that the image goes to, and are left out only if it goes to both standard streams.
+- The table, the legend and the receivers' blocks are made from the same options as the map. They're
+  never printed to a stream that the image goes to, and are left out only if it goes to both standard
+  streams.
 - The only file that's saved is the one that you named. Apart from `--help`, the exit code is 0 only
   if that save succeeded.
 - The grid's ring spacing fits one to five times between the transmitter and the nearest edge.
 
 ## What's only tested
 The proofs take the geometry, the layer and the wording as they're written, and stop at the call that
-writes the file. So these are tested. One test runs the command, and compares its table and pixels
-with a plain model that shares only the noise library.
+writes the file. So these are tested. Some tests run the command, and compare its table, blocks and
+pixels with a plain model that shares only the noise library.
 - That each hop of a path is judged by the secant law, with your frequency, its own length and the
   layer above its own midpoint on the great circle.
 - The trigonometry: that the cap and the longest hop are a horizon ray's, and that the angle is
@@ -81,6 +117,11 @@ with a plain model that shares only the noise library.
   if that's more.
 - That each line of the table has its own bearing's skip distance, that the map agrees with it, and
   that the legend gives the map's colors and scale.
+- Reading a receiver's place, and finding its bearing, distance and pixel, which don't depend on the
+  other receivers.
+- That a block's lines give that receiver's own figures, and that a frequency's steps are printed
+  0.01 MHz apart. Also the takeoff angle, the hop that limits a path, and whether a receiver that
+  isn't heard is in the skip zone.
 - The layer's bounds and means. The example's table and map are pinned, so a change to a default or
   to a seed's pattern is noticed.
 - Reading the options, and that extreme ones don't crash it.
@@ -88,5 +129,5 @@ with a plain model that shares only the noise library.
 
 ## What's checked as it runs
 Each option is checked against its range as it's read. That an image has width times height pixels,
-and that the number of traced bearings is a multiple of eight, are contracts. A run that broke one
-would stop without saving anything.
+that the number of traced bearings is a multiple of eight, and that a hop's highest frequency is a
+number, are contracts. A run that broke one would stop without saving anything.

@@ -120,6 +120,7 @@ spec fn Options.is_asked_map(self, file: [u8]) -> Bool {
     }
 }
 
+// Draws the map with its grid and markers, and returns the bytes to save.
 fn Options.map_file(self, signal: Signal, transmitter: Site, view: View) -> List<u8> {
   proved require identical(signal, @asked_signal())
     and identical(transmitter, @asked_site())

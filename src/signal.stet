@@ -40,6 +40,7 @@ pub fn Signal.fewest_hops(self, route: Route, distance_km: F64, max_hops: Hops) 
     }
   }
 
+  // The proofs that compare two calls need to know that these didn't panic.
   claim every hops in 1..=(result else max_hops) { @lands(route, distance_km, hops) returns _ }
 
   for hops in 1..=max_hops {
@@ -49,10 +50,10 @@ pub fn Signal.fewest_hops(self, route: Route, distance_km: F64, max_hops: Hops) 
   none
 }
 
+// No frequency is above or below a NaN, so it couldn't be a limit.
 pub type LimitMhz = F64 where not it.is_nan()
 
-// The most that a path carries, the first hop that sets that limit, and the angle that it leaves
-// at.
+// The most that a path carries, the first hop that carries no more, and the path's takeoff angle.
 pub data Limit { mhz: LimitMhz, weakest_hop: Hops, takeoff_degrees: F64 }
 
 // Returns none if one of the equal hops needs a ray below the horizon.
