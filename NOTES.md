@@ -1,10 +1,9 @@
 # Notes
 
 ## Open questions
-- **What should be printed for a path that carries less than 0.01 MHz?** It's `0.00 MHz`, the highest
-  multiple of 0.01 that the path carries. But `-f` refuses 0, so that's the one figure that rule 8
-  can't be tried on. It takes a layer like `--critical 0.001`. The alternative is `none`, which now
-  means that every count is too long.
+- **Should the highest usable frequency count a path that's too low?** The ticket for `--min-takeoff`
+  doesn't say. It's left out, since rule 8 says that a run at that frequency is heard. So the figure
+  can be below one on a `(too low)` line, and is `none` if every count is too long or too low.
 
 ## Rules that must always hold
 1. No ray meets the layer at a wider angle than one that left along the horizon.
@@ -21,6 +20,9 @@
 9. A receiver's hop count is the one that the map gives a pixel centered on it, and doesn't depend on
    the map's size or range, or on the other receivers.
 10. A marker never hides what happens at a receiver, and its color means nothing else.
+11. No place is shown as hearing me by a path that leaves below my minimum takeoff angle.
+12. Raising the minimum never makes a place hear me that didn't, or hear me by fewer hops.
+13. Without `--min-takeoff`, or with 0, the map and the text are exactly as they were before it.
 
 ## Other rules
 - A hop that's longer than the horizon allows is refused, and isn't judged at the capped angle.
@@ -28,6 +30,8 @@
   is all of a bearing on which nothing ever lands.
 - The hops of one path are equally long, and each is judged by the layer above its own midpoint.
 - Only the short path counts.
+- A place that only a path below the minimum takeoff angle would reach is in the skip zone or
+  unreachable, like any other. So raising the minimum can turn a bearing's skip zone unreachable.
 - A bad `--out` is only noticed after the map is drawn, and a map that's somewhat too large for
   memory is started anyway.
 - The earth is a sphere with a radius of 6,371 km, and the layer reflects like a level mirror.
@@ -50,6 +54,8 @@
   map. One that's off the map has no marker, even if part of it would show.
 - A receiver on a border between pixels is in the right or the lower one.
 - The hop that limits a path is chosen by the exact frequencies, before they're rounded down.
+- A path that carries less than 0.01 MHz prints `0.00 MHz`. `-f` refuses 0, so that's the one figure
+  that rule 8 can't be tried on.
 - If the image goes to standard output, as with `-o /dev/stdout`, the text goes to standard error.
   If that's the image too, as with `2>&1`, the text is left out.
 - The map is built in memory, at six bytes a pixel. If the system refuses that memory, the program
