@@ -27,6 +27,14 @@ pub fn takeoff_degrees(height_km: F64, length_km: F64) -> F64 {
   max(pi / 2.0 - incidence(height_km, length_km) - length_km / (2.0 * radius_km), 0.0).to_degrees()
 }
 
+// The lowest angle that an antenna can launch, in degrees above the horizon.
+pub type MinTakeoff = F64 where 0.0 <= it <= 90.0, "must be from 0 to 90"
+
+// No angle is below 0, so a map that has no minimum needn't work any out.
+pub fn is_too_low(min_takeoff: MinTakeoff, height_km: F64, length_km: F64) -> Bool {
+  min_takeoff > 0.0 and takeoff_degrees(height_km, length_km) < min_takeoff
+}
+
 // The secant law, for a hop that isn't too long.
 pub fn highest_mhz(patch: Patch, length_km: F64) -> F64 {
   patch.critical_mhz / incidence(patch.height_km, length_km).cos()

@@ -64,3 +64,17 @@ test "the longest hop leaves along the horizon, with no minus sign" {
     expect takeoff_degrees(F64(height), longest_km(F64(height))).to_fixed(1) == "0.0"
   }
 }
+
+test "a ray is too low only if it's below the minimum, by however little" {
+  (length_km, _) = shoot_ray(300.0, 5.0)
+  exact = takeoff_degrees(300.0, length_km)
+  expect not is_too_low(each(0.0, 4.999, exact), 300.0, length_km)
+  expect is_too_low(each(F64.from_bits(exact.bits() + 1), 5.001, 90.0), 300.0, length_km)
+}
+
+test "a minimum of 0 allows the longest hop, and one of 90 only straight up" (height: Height) {
+  height_km = F64(height)
+  expect not is_too_low(0.0, height_km, longest_km(height_km))
+  expect not is_too_low(90.0, height_km, 0.0)
+  expect is_too_low(90.0, height_km, 1e-6)
+}

@@ -1,22 +1,24 @@
 // Where a signal comes down, along one route from the transmitter.
 import ./earth { Route }
-import ./hop { Patch }
+import ./hop { MinTakeoff, Patch }
 import ./layer { Layer }
 
 // There's a color for each of these counts.
 pub const most_hops = 12
 pub type Hops = Int where 1 <= it <= most_hops, "must be from 1 to 12"
 
-pub data Signal { frequency_mhz: F64, layer: Layer }
+pub data Signal { frequency_mhz: F64, layer: Layer, min_takeoff: MinTakeoff = 0.0 }
 
 // The layer above the midpoint of hop number `index`, from 0, when each hop is `length_km` long.
 fn patch_for(layer: Layer, route: Route, length_km: F64, index: Int) -> Patch {
   layer.above(route.place_at((F64(index) + 0.5) * length_km))
 }
 
-// Whether the layer returns that hop.
+// Whether the layer returns that hop. Only the first one has to leave from the antenna.
 fn Signal.makes_hop(self, route: Route, length_km: F64, index: Int) -> Bool {
-  hop.is_usable(@frequency_mhz, patch_for(@layer, route, length_km, index), length_km)
+  patch = patch_for(@layer, route, length_km, index)
+  hop.is_usable(@frequency_mhz, patch, length_km)
+    and not (index == 0 and hop.is_too_low(@min_takeoff, patch.height_km, length_km))
 }
 
 // Whether the signal covers the distance in exactly this many equal hops.

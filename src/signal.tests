@@ -1,7 +1,7 @@
 import ./earth { Site }
 
-fn smooth(frequency_mhz: F64) -> Signal {
-  Signal { frequency_mhz, layer: Layer(7.0, 300.0, 0.0, 0) }
+fn smooth(frequency_mhz: F64, min_takeoff: MinTakeoff = 0.0) -> Signal {
+  Signal { frequency_mhz, layer: Layer(7.0, 300.0, 0.0, 0), min_takeoff }
 }
 
 fn eastward() -> Route { Site(0.0, 0.0).route(90.0) }
@@ -26,6 +26,28 @@ test "near the highest frequency, there's a gap between one hop and two" {
   expect smooth(22.0).fewest_hops(eastward(), 6000.0, 12) == 2
 }
 
+test "a place that's too far for the antenna's lowest ray takes more hops, or isn't reached" {
+  // A ray at 5 degrees covers 2,877 km.
+  signal = smooth(14.0, min_takeoff: 5.0)
+  expect signal.fewest_hops(eastward(), 2870.0, 12) == 1
+  expect signal.fewest_hops(eastward(), 2880.0, 12) == 2
+  expect signal.fewest_hops(eastward(), 2880.0, 1) is none
+  expect smooth(22.0, min_takeoff: 5.0).fewest_hops(eastward(), 2880.0, 12) is none
+}
+
+test "a later hop can be flatter than the minimum" {
+  // The layer is higher over the first of these two hops.
+  sky = Layer(7.0, 300.0, 0.7, 6)
+  angles = [0, 1].map(index => {
+    hop.takeoff_degrees(patch_for(sky, eastward(), 2500.0, index).height_km, 2500.0)
+  })
+
+  expect angles[1] < angles[0] - 0.1
+  signal = Signal { frequency_mhz: 1.0, layer: sky, min_takeoff: angles[0] }
+  expect signal.lands(eastward(), 5000.0, 2)
+  expect not Signal { ..signal, min_takeoff: angles[0] + 1e-9 }.lands(eastward(), 5000.0, 2)
+}
+
 // Works out a path along the equator from straight lines in its plane, with no angle of incidence.
 fn model_lands(signal: Signal, distance_km: F64, hops: Int) -> Bool {
   arc = distance_km / 6371.0 / F64(hops)
@@ -35,6 +57,8 @@ fn model_lands(signal: Signal, distance_km: F64, hops: Int) -> Bool {
     patch = signal.layer.above(middle)
     ray = middle.scale(6371.0 + patch.height_km) - start.scale(6371.0)
     if ray.dot(start) < 0.0 { return false }
+    lowest = if index == 0 { signal.min_takeoff.to_radians() } else { 0.0 }
+    if ray.dot(start).atan2(ray.cross(start).length()) < lowest { return false }
     if signal.frequency_mhz * ray.dot(middle) / ray.length() > patch.critical_mhz { return false }
   }
 
@@ -47,12 +71,33 @@ test "under a lumpy layer, the count matches a model" (
   seed: u64,
   frequency: Megahertz,
   max_hops: Hops,
+  minimum: MinTakeoff,
 ) {
-  signal = Signal { frequency_mhz: F64(frequency), layer: Layer(7.0, 300.0, 0.7, seed) }
+  signal = Signal {
+    frequency_mhz: F64(frequency),
+    layer: Layer(7.0, 300.0, 0.7, seed),
+    min_takeoff: each(0.0, minimum / 10.0, minimum),
+  }
+
   counts = List.filled_by(max_hops, i => i + 1)
   for distance in 0..=20_000 by 250 {
     expected = counts.first_where(hops => model_lands(signal, F64(distance), hops))
     expect signal.fewest_hops(eastward(), F64(distance), max_hops) == expected
+  }
+}
+
+test "raising the minimum never reaches a new place, or one by fewer hops" (
+  seed: u64,
+  frequency: Megahertz,
+  max_hops: Hops,
+) {
+  signal = Signal { frequency_mhz: F64(frequency), layer: Layer(7.0, 300.0, 1.0, seed) }
+  for distance in 0..=20_000 by 1000 {
+    counts = [0.0, 0.1, 1.0, 3.0, 5.0, 10.0, 20.0, 45.0, 90.0].map(min_takeoff => {
+      Int(Signal { ..signal, min_takeoff }.fewest_hops(eastward(), F64(distance), max_hops) else 13)
+    })
+
+    expect counts.is_sorted()
   }
 }
 
