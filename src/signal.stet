@@ -118,17 +118,22 @@ pub fn Signal.hop_limit_km(self) -> Int {
     else panic("a hop covers less than half of the earth")
 }
 
-// Whether a first hop of this length would leave the transmitter at or above the horizon.
-fn Signal.clears_horizon(self, route: Route, length_km: F64) -> Bool {
-  length_km <= hop.longest_km(@layer.above(route.place_at(0.5 * length_km)).height_km)
+// Whether a first hop would clear both the horizon and the minimum, under a layer of this height.
+fn Signal.is_steep_enough(self, height_km: F64, length_km: F64) -> Bool {
+  length_km <= hop.longest_km(height_km) and not hop.is_too_low(@min_takeoff, height_km, length_km)
 }
 
-// If a ray along the horizon would come down in the kilometer that ends at `km`, returns where.
-fn Signal.horizon_hop_km(self, route: Route, km: Int) -> F64? {
+// Whether the antenna can launch a first hop of this length.
+fn Signal.launches(self, route: Route, length_km: F64) -> Bool {
+  @is_steep_enough(@layer.above(route.place_at(0.5 * length_km)).height_km, length_km)
+}
+
+// If the antenna's flattest ray would come down in the kilometer that ends at `km`, returns where.
+fn Signal.flattest_hop_km(self, route: Route, km: Int) -> F64? {
   claim if result is some(length_km) { F64(km) - 1.0 <= length_km <= F64(km) }
 
-  is_far_end_clear = @clears_horizon(route, F64(km))
-  if is_far_end_clear == @clears_horizon(route, F64(km) - 1.0) { return none }
+  is_far_end_clear = @launches(route, F64(km))
+  if is_far_end_clear == @launches(route, F64(km) - 1.0) { return none }
 
   // These count back from `km`. Under a steeply rising layer, it's the longer hop that's clear.
   var clear_km = if is_far_end_clear { 0.0 } else { 1.0 }
@@ -139,7 +144,7 @@ fn Signal.horizon_hop_km(self, route: Route, km: Int) -> F64? {
     invariant 0.0 <= clear_km <= 1.0 and 0.0 <= blocked_km <= 1.0
 
     middle_km = (clear_km + blocked_km) / 2.0
-    if @clears_horizon(route, F64(km) - middle_km) {
+    if @launches(route, F64(km) - middle_km) {
       clear_km = middle_km
     } else {
       blocked_km = middle_km
@@ -150,9 +155,9 @@ fn Signal.horizon_hop_km(self, route: Route, km: Int) -> F64? {
 }
 
 // The flattest ray carries the highest frequency, so it can land where no whole kilometer does.
-fn Signal.lands_along_horizon(self, route: Route, km: Int) -> Bool {
-  F64(km) > hop.longest_km(@layer.floor_km())
-    and @horizon_hop_km(route, km) is some(length_km)
+fn Signal.lands_by_flattest_ray(self, route: Route, km: Int) -> Bool {
+  not @is_steep_enough(@layer.floor_km(), F64(km))
+    and @flattest_hop_km(route, km) is some(length_km)
     and @lands(route, length_km, 1)
 }
 
@@ -162,19 +167,19 @@ fn Signal.lands_along_horizon(self, route: Route, km: Int) -> Bool {
 pub fn Signal.skip_km(self, route: Route) -> Int? {
   claim if result is some(km) { km >= 0 }
   claim if result is some(km) and not @lands(route, F64(km), 1) {
-    @horizon_hop_km(route, km) is some(length_km)
+    @flattest_hop_km(route, km) is some(length_km)
       and F64(km) - 1.0 <= length_km <= F64(km)
       and @lands(route, length_km, 1)
   }
 
   claim every km in 0..=@hop_limit_km() {
-    if @lands(route, F64(km), 1) or @lands_along_horizon(route, km) {
+    if @lands(route, F64(km), 1) or @lands_by_flattest_ray(route, km) {
       result is some(first) and first <= km
     }
   }
 
   for km in 0..=@hop_limit_km() {
-    if @lands(route, F64(km), 1) or @lands_along_horizon(route, km) { return km }
+    if @lands(route, F64(km), 1) or @lands_by_flattest_ray(route, km) { return km }
   }
 
   none

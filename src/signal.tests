@@ -152,6 +152,18 @@ test "a smooth layer's skip distance is the textbook's, rounded up" {
   expect smooth(frequency_mhz).skip_km(eastward()) == exact_km.ceil().to_int()
 }
 
+test "a landing that the minimum cuts to under a kilometer is found, and none past it" {
+  // By the textbook, this lands from 2,582.4 km, by a ray that leaves at 6.9411 degrees.
+  expect smooth(22.0, min_takeoff: each(6.0, 6.94)).skip_km(eastward()) == 2583
+  expect not smooth(22.0, min_takeoff: 6.94).lands(eastward(), each(2582.0, 2583.0), 1)
+  expect smooth(22.0, min_takeoff: each(6.942, 90.0)).skip_km(eastward()) is none
+}
+
+test "an antenna that only sends straight up is only heard below the critical frequency" {
+  expect smooth(7.0, min_takeoff: 90.0).skip_km(eastward()) == 0
+  expect smooth(7.0001, min_takeoff: 90.0).skip_km(eastward()) is none
+}
+
 test "the skip distance is the model's first landing, by any number of hops" {
   frequency_mhz = each(6.0, 14.0, 22.0, 26.0)
   signal = Signal { frequency_mhz, layer: Layer(7.0, 300.0, 1.0, u64(each(0..6))) }
@@ -182,12 +194,15 @@ test "once the frequency is too high for a skip distance within reach, nothing l
   height: Kilometers,
   lumpiness: layer.Lumpiness,
   reach_km: Reach,
+  minimum: MinTakeoff,
 ) {
   sky = Layer(7.0, F64(height), lumpiness, seed)
+  min_takeoff = each(0.0, minimum)
   var low_mhz = 0.0, high_mhz = 128.0
   for _ in 0..27 {
     frequency_mhz = (low_mhz + high_mhz) / 2.0
-    if Signal { frequency_mhz, layer: sky }.skip_km(eastward()) is some(km) and km <= reach_km {
+    skip_km = Signal { frequency_mhz, layer: sky, min_takeoff }.skip_km(eastward())
+    if skip_km is some(km) and km <= reach_km {
       low_mhz = frequency_mhz
     } else {
       high_mhz = frequency_mhz
@@ -195,24 +210,30 @@ test "once the frequency is too high for a skip distance within reach, nothing l
   }
 
   // NOTES.md allows this margin, for the very top of a patch.
-  signal = Signal { frequency_mhz: 1.00001 * high_mhz, layer: sky }
+  signal = Signal { frequency_mhz: 1.00001 * high_mhz, layer: sky, min_takeoff }
   for tenths in 0..=10 * reach_km { expect not model_lands(signal, F64(tenths) / 10.0, 1) }
 }
 
-test "a hop along the horizon is found, whether it's longer or shorter ones that are cut off" {
+test "the flattest hop is found, whether it's longer or shorter ones that are cut off" {
+  min_takeoff = each(0.0, 0.2)
   var shortest_hops = 0, longest_hops = 0
   for seed in 100..200 {
-    // So low a frequency lands wherever the horizon lets it. Only a very high layer rises steeply
-    // enough to cut off shorter hops, as this one does with seed 166.
+    // So low a frequency lands wherever it can be launched. Only a very high layer rises
+    // steeply enough to cut off shorter hops, as this one does with seed 166, below 0.4 degrees.
     height_km = if seed % 2 == 0 { 5000.0 } else { 300.0 }
-    signal = Signal { frequency_mhz: 0.001, layer: Layer(7.0, height_km, 1.0, u64(seed)) }
+    signal = Signal {
+      frequency_mhz: 0.001,
+      layer: Layer(7.0, height_km, 1.0, u64(seed)),
+      min_takeoff,
+    }
+
     for km in 1..=signal.hop_limit_km() {
       is_longest = model_lands(signal, F64(km - 1), 1)
       is_crossed = is_longest != model_lands(signal, F64(km), 1)
-      expect signal.lands_along_horizon(eastward(), km) == is_crossed
+      expect signal.lands_by_flattest_ray(eastward(), km) == is_crossed
       if not is_crossed { continue }
 
-      length_km = signal.horizon_hop_km(eastward(), km) else panic("it lands")
+      length_km = signal.flattest_hop_km(eastward(), km) else panic("it lands")
       expect model_lands(signal, length_km - 1e-6, 1) == is_longest
       expect model_lands(signal, length_km + 1e-6, 1) != is_longest
       if is_longest { longest_hops += 1 } else { shortest_hops += 1 }
