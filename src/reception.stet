@@ -2,6 +2,7 @@
 import ./coverage { BearingCount }
 import ./dial { Step }
 import ./earth { Polar, Site }
+import ./hop { MinTakeoff }
 import ./layer { Layer }
 import ./signal {
   Hops, Limit, Signal, highest_limit_mhz, lands_up_to_the_highest_limit, path_limit,
@@ -32,10 +33,16 @@ pub fn limits(layer: Layer, transmitter: Site, max_hops: Hops, place: Polar) -> 
   List.filled_by(max_hops, i => path_limit(layer, route, place.distance_km, i + 1))
 }
 
-// Returns none if every count is too long.
-pub fn highest_usable(layer: Layer, transmitter: Site, max_hops: Hops, place: Polar) -> Step? {
+// Returns none if every count is too long or too low.
+pub fn highest_usable(
+  layer: Layer,
+  min_takeoff: MinTakeoff,
+  transmitter: Site,
+  max_hops: Hops,
+  place: Polar,
+) -> Step? {
   route = transmitter.route(place.bearing)
-  dial.round_down(try highest_limit_mhz(layer, route, place.distance_km, max_hops))
+  dial.round_down(try highest_limit_mhz(layer, min_takeoff, route, place.distance_km, max_hops))
 }
 
 // A run at the highest usable frequency, as it's printed, is heard, and one at the next step isn't.
@@ -46,7 +53,9 @@ pub proof fn the_highest_usable_frequency_is_exact(
   place: Polar,
 ) {
   claim if at(signal, transmitter, max_hops, place) returns reception
-      and highest_usable(signal.layer, transmitter, max_hops, place) returns highest {
+      and highest_usable(
+        signal.layer, signal.min_takeoff, transmitter, max_hops, place,
+      ) returns highest {
     is_heard = reception is :heard(_)
     match highest {
       some(step) => {

@@ -22,6 +22,14 @@ test "a spot goes by its own bearing, and one where nothing lands has no skip zo
   expect at(signal, berlin(), 4, Polar { bearing: 0.0, distance_km: 1500.0 }) == :unreachable
 }
 
+test "the highest usable frequency leaves out the counts that are too low" {
+  // At this distance, one hop leaves at 4.2 degrees, two at 17.9 and three at 28.1.
+  place = Polar { bearing: 90.0, distance_km: 3002.26 }
+  (min_takeoff, expected) = each((4.0, "22.96"), (5.0, "16.76"), (18.0, "12.99"), (29.0, "none"))
+  highest = highest_usable(Layer(7.0, 300.0, 0.0, 0), min_takeoff, berlin(), 3, place)
+  expect (highest.map(step => step.printed()) else "none") == expected
+}
+
 type SmallSide = Int where 1 <= it <= 6
 
 test "a spot at a pixel's center has that pixel's hop count" (

@@ -4,6 +4,7 @@ import ./coverage { View }
 import ./dial
 import ./earth { Polar, Site }
 import ./grid
+import ./hop { MinTakeoff }
 import ./palette { Zone }
 import ./receiver { Receiver }
 import ./reception { Reception }
@@ -95,15 +96,18 @@ fn describe_reception(reception: Reception) -> Text {
   }
 }
 
-fn describe_limit(path: Limit?) -> Text {
+fn describe_limit(path: Limit?, min_takeoff: MinTakeoff) -> Text {
   limit = path else return "too long"
+  remark = if limit.is_too_low(min_takeoff) { " (too low)" } else { "" }
   "up to {dial.round_down(limit.mhz).printed()} MHz, "
     + "takeoff {limit.takeoff_degrees.to_fixed(1)} degrees, limited by hop {limit.weakest_hop}"
+    + remark
 }
 
 // The lines that say what a place hears, and what it could.
 fn describe_paths(signal: Signal, transmitter: Site, max_hops: Hops, place: Polar) -> Text {
-  highest = match reception.highest_usable(signal.layer, transmitter, max_hops, place) {
+  usable = reception.highest_usable(signal.layer, signal.min_takeoff, transmitter, max_hops, place)
+  highest = match usable {
     some(step) => "{step.printed()} MHz"
     none => "none"
   }
@@ -111,7 +115,7 @@ fn describe_paths(signal: Signal, transmitter: Site, max_hops: Hops, place: Pola
   var text = "  {describe_reception(reception.at(signal, transmitter, max_hops, place))}\n"
   text.add("  Highest usable frequency: {highest}\n")
   for i, limit in reception.limits(signal.layer, transmitter, max_hops, place) {
-    text.add("  {(i + 1).with_noun("hop", "hops")}: {describe_limit(limit)}\n")
+    text.add("  {(i + 1).with_noun("hop", "hops")}: {describe_limit(limit, signal.min_takeoff)}\n")
   }
 
   text
@@ -180,4 +184,12 @@ test "a distance and a bearing are the nearest whole ones, and no bearing is 360
     (-179.7, 100.0, "100 km on bearing 180"),
   )
   expect describe_place(view, Polar { bearing, distance_km }) == "{text}, off the map"
+}
+
+test "a count is too low by its exact angle, and one that's too long says only that" {
+  limit = Limit { mhz: 22.095, weakest_hop: 1, takeoff_degrees: 1.74 }
+  line = "up to 22.09 MHz, takeoff 1.7 degrees, limited by hop 1"
+  expect describe_limit(limit, each(0.0, 1.72, 1.74)) == line
+  expect describe_limit(limit, each(1.7401, 90.0)) == "{line} (too low)"
+  expect describe_limit(none, 90.0) == "too long"
 }

@@ -58,12 +58,18 @@ pub type LimitMhz = F64 where not it.is_nan()
 // The most that a path carries, the first hop that carries no more, and the path's takeoff angle.
 pub data Limit { mhz: LimitMhz, weakest_hop: Hops, takeoff_degrees: F64 }
 
+pub fn Limit.is_too_low(self, min_takeoff: MinTakeoff) -> Bool { @takeoff_degrees < min_takeoff }
+
 // Returns none if one of the equal hops needs a ray below the horizon.
 pub fn path_limit(layer: Layer, route: Route, distance_km: F64, hops: Hops) -> Limit? {
-  // The path works at just the frequencies up to its limit.
+  // The path works at just the frequencies up to its limit, unless it's too low.
   claim every frequency_mhz: F64 {
-    Signal { frequency_mhz, layer }.lands(route, distance_km, hops)
-      == (result is some(limit) and frequency_mhz <= limit.mhz)
+    every min_takeoff: MinTakeoff {
+      Signal { frequency_mhz, layer, min_takeoff }.lands(route, distance_km, hops)
+        == (result is some(limit)
+          and frequency_mhz <= limit.mhz
+          and not limit.is_too_low(min_takeoff))
+    }
   }
 
   length_km = distance_km / F64(hops)
@@ -82,22 +88,26 @@ pub fn path_limit(layer: Layer, route: Route, distance_km: F64, hops: Hops) -> L
   Limit { mhz, weakest_hop, takeoff_degrees: hop.takeoff_degrees(first.height_km, length_km) }
 }
 
-// The most that any count up to `max_hops` carries, or none if they're all too long.
+// The most that any count up to `max_hops` carries, or none if each is too long or too low.
 pub fn highest_limit_mhz(
   layer: Layer,
+  min_takeoff: MinTakeoff,
   route: Route,
   distance_km: F64,
   max_hops: Hops,
 ) -> LimitMhz? {
   claim if result is some(highest) {
     any hops in 1..=max_hops {
-      path_limit(layer, route, distance_km, hops) is some(limit) and identical(limit.mhz, highest)
+      path_limit(layer, route, distance_km, hops) is some(limit)
+        and not limit.is_too_low(min_takeoff)
+        and identical(limit.mhz, highest)
     }
   }
 
   claim every frequency_mhz: F64 {
     every hops in 1..=max_hops {
-      if Signal { frequency_mhz, layer }.lands(route, distance_km, hops) returns does_land {
+      signal = Signal { frequency_mhz, layer, min_takeoff }
+      if signal.lands(route, distance_km, hops) returns does_land {
         if does_land { result is some(highest) and frequency_mhz <= highest }
       }
     }
@@ -106,6 +116,7 @@ pub fn highest_limit_mhz(
   var highest_mhz: LimitMhz? = none
   for hops in 1..=max_hops {
     limit = path_limit(layer, route, distance_km, hops) else continue
+    if limit.is_too_low(min_takeoff) { continue }
     if not (highest_mhz is some(highest) and limit.mhz <= highest) { highest_mhz = limit.mhz }
   }
 
@@ -205,14 +216,19 @@ pub proof fn lands_up_to_the_highest_limit(
   max_hops: Hops,
 ) {
   claim if signal.fewest_hops(route, distance_km, max_hops) returns fewest
-      and highest_limit_mhz(signal.layer, route, distance_km, max_hops) returns highest {
+      and highest_limit_mhz(
+        signal.layer, signal.min_takeoff, route, distance_km, max_hops,
+      ) returns highest {
     (fewest is not none) == (highest is some(mhz) and signal.frequency_mhz <= mhz)
   }
 
   prove every hops in 1..=max_hops {
     if path_limit(signal.layer, route, distance_km, hops) returns path {
       if signal.lands(route, distance_km, hops) returns does_land {
-        does_land == (path is some(limit) and signal.frequency_mhz <= limit.mhz)
+        does_land
+          == (path is some(limit)
+            and signal.frequency_mhz <= limit.mhz
+            and not limit.is_too_low(signal.min_takeoff))
       }
     }
   }
