@@ -4,6 +4,7 @@ import io
 import ./coverage { Range, View }
 import ./earth { Latitude, Longitude, Site }
 import ./grid
+import ./hop { MinTakeoff }
 import ./layer { Layer, Lumpiness, Positive }
 import ./marker
 import ./palette
@@ -40,6 +41,7 @@ data Options {
   lumpiness: Lumpiness = 0.6,  // from 0 for a smooth layer to 1 for a wild one
   seed: u64 = 1,  // chooses the pattern of lumps
   max_hops: Hops = 4,  // the most hops that a path may take
+  min_takeoff: MinTakeoff = 0.0,  // the lowest angle above the horizon that your antenna launches
   size: MapSize = MapSize { width: 800, height: 800 },  // the map's size in pixels
   range: Range = 10_000,  // from the transmitter to the map's nearest edge
   grid: Bool,  // draw range rings and the eight bearings over the map
@@ -54,6 +56,7 @@ Options is cli.Cli {
   critical as "--critical MHZ",
   layer_height as "--layer-height KM",
   lumpiness as "--lumpiness AMOUNT",
+  min_takeoff as "--min-takeoff DEGREES",
   size as "--size WxH",
   range as "--range KM",
   receivers as "--to PLACE",
@@ -89,7 +92,11 @@ claim never uses Stderr except [deliver, cli.report, io.report]
 
 // These repeat what main does on purpose, so that a slip in main can't change them too.
 spec fn Options.asked_signal(self) -> Signal {
-  Signal { frequency_mhz: @frequency, layer: Layer(@critical, @layer_height, @lumpiness, @seed) }
+  Signal {
+    frequency_mhz: @frequency,
+    layer: Layer(@critical, @layer_height, @lumpiness, @seed),
+    min_takeoff: @min_takeoff,
+  }
 }
 
 spec fn Options.asked_site(self) -> Site { Site(@latitude, @longitude) }
@@ -181,6 +188,7 @@ fn main() -> u8 {
   signal = Signal {
     frequency_mhz: options.frequency,
     layer: Layer(options.critical, options.layer_height, options.lumpiness, options.seed),
+    min_takeoff: options.min_takeoff,
   }
 
   view = View { width: options.size.width, height: options.size.height, range_km: options.range }

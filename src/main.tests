@@ -119,11 +119,22 @@ test "a value that's out of range is refused, by its option's name" with scenari
     ("--lat 0 --lon 0 -f 14 --lumpiness 1.1", "--lumpiness: must be from 0 to 1"),
     ("--lat 0 --lon 0 -f 14 --max-hops 0", "--max-hops: must be from 1 to 12"),
     ("--lat 0 --lon 0 -f 14 --max-hops 13", "--max-hops: must be from 1 to 12"),
+    ("--lat 52.5 --lon 13.4 -f 18.1 --min-takeoff -1", "--min-takeoff: must be from 0 to 90"),
+    ("--lat 52.5 --lon 13.4 -f 18.1 --min-takeoff 90.5", "--min-takeoff: must be from 0 to 90"),
     ("--lat 0 --lon 0 -f 14 --range 20017", "--range: must be from 1 to 20016, the antipode"),
   )
   with_tool(() => {
     expect run_command("{arguments} -o map.ppm")
       == CommandResult { exit_code: 2, stderr: "skipmap: {complaint} (see --help)\n" }
+    expect read_file_bytes("map.ppm") is none
+  })
+}
+
+test "a minimum takeoff angle that isn't a number is refused" with scenarios {
+  angle = each("", "low", "5deg", "nan", "inf")
+  with_tool(() => {
+    run = run_command("--lat 0 --lon 0 -f 14 --min-takeoff={angle} -o map.ppm")
+    expect run.exit_code == 2 and run.stdout == "" and run.stderr.contains("--min-takeoff")
     expect read_file_bytes("map.ppm") is none
   })
 }
@@ -224,6 +235,7 @@ fn expect_agreement(model: Model, reading: Reading) {
 test "under a lumpy layer, the table and every pixel agree with a model" with scenarios {
   (model, most_hops) = each(
     (Model { frequency_mhz: 18.1, width: 30, height: 30 }, "4 hops"),
+    (Model { frequency_mhz: 18.1, min_takeoff: 5.0, width: 31, height: 31 }, "4 hops"),
     (Model { frequency_mhz: 14.0, max_hops: 1, width: 21, height: 31, range_km: 5000 }, "1 hop"),
     (Model { latitude: -90.0, frequency_mhz: 10.0, max_hops: 5, width: 41, height: 16 }, "5 hops"),
     (
@@ -256,7 +268,15 @@ fn is_skipped(model: Model, bearing: F64, distance_km: F64) -> Bool {
 
 // Near the highest usable frequency, some bearings have holes, and on others nothing lands.
 test "between the printed bearings, the skip zone's edge is within a pixel" with scenarios {
-  model = Model { frequency_mhz: 23.0, lumpiness: 0.8, width: 24, height: 24, range_km: 3600 }
+  model = Model {
+    frequency_mhz: 23.0,
+    lumpiness: 0.8,
+    min_takeoff: each(0.0, 8.0),
+    width: 24,
+    height: 24,
+    range_km: 3600,
+  }
+
   with_tool(() => {
     reading = read_run(model)
     expect_agreement(model, reading)
@@ -306,6 +326,7 @@ test "a landing that's under a kilometer wide is in the table, as it's on the ma
 
 type Megahertz = Int where 3 <= it <= 30
 type Kilometers = Int where 100 <= it <= 600
+type Degrees = Int where 1 <= it <= 90
 type SmallSide = Int where 1 <= it <= 8
 
 test "generated options agree with the model too" (
@@ -316,6 +337,7 @@ test "generated options agree with the model too" (
   lumpiness: Lumpiness,
   seed: u64,
   max_hops: Hops,
+  minimum: Degrees,
   width: SmallSide,
   height: SmallSide,
   range_km: Range,
@@ -329,6 +351,7 @@ test "generated options agree with the model too" (
     lumpiness,
     seed,
     max_hops,
+    min_takeoff: each(0.0, F64(minimum)),
     width,
     height,
     range_km,
@@ -398,10 +421,19 @@ test "a receiver hears its highest usable frequency, and not 0.01 MHz more" (
   lumpiness: Lumpiness,
   seed: u64,
   max_hops: Hops,
+  minimum: MinTakeoff,
 ) with scenarios {
   places = "--lat {from.0} --lon {from.1} --to {to.0},{to.1}"
+  paths = "--max-hops {max_hops} --min-takeoff {each(0.0, minimum)}"
+  with_tool(() => expect_highest_is_exact("{places} --lumpiness {lumpiness} --seed {seed} {paths}"))
+}
+
+test "that holds when the count that carries the most is too low, or all are" with scenarios {
+  (minimum, highest) = each((5, "23.72"), (10, "18.27"), (15, "none"))
+  arguments = "--lat 52.5 --lon 13.4 --to OM89 --min-takeoff {minimum}"
   with_tool(() => {
-    expect_highest_is_exact("{places} --lumpiness {lumpiness} --seed {seed} --max-hops {max_hops}")
+    expect read_block("{arguments} -f 18.1") == (highest, highest != "none")
+    expect_highest_is_exact(arguments)
   })
 }
 
@@ -416,7 +448,10 @@ test "that holds right on a step, and under extreme layers" with scenarios {
     "--layer-height 1.7e308",
   )
   place = each("10,20", "JK55")
-  with_tool(() => expect_highest_is_exact("--lat 10 --lon 20 --to {place} {layer_options}"))
+  antenna = each("", "--min-takeoff 1e-300", "--min-takeoff 90")
+  with_tool(() => {
+    expect_highest_is_exact("--lat 10 --lon 20 --to {place} {layer_options} {antenna}")
+  })
 }
 
 test "markers go over the grid, and nothing else in the image changes" with scenarios {
@@ -463,7 +498,16 @@ fn expect_receivers_agree(model: Model, receivers: [(F64, F64)]) {
 
 test "receivers all over the globe agree with the model" with scenarios {
   latitude = each(52.0, 0.0, -90.0)
-  model = Model { latitude, longitude: 10.0, frequency_mhz: 14.0, width: 60, height: 41 }
+  min_takeoff = each(0.0, 7.5, 90.0)
+  model = Model {
+    latitude,
+    longitude: 10.0,
+    frequency_mhz: 14.0,
+    min_takeoff,
+    width: 60,
+    height: 41,
+  }
+
   var receivers: List<(F64, F64)> = [(latitude, 10.0), (-latitude, -170.0), (latitude + 3.0, 15.0)]
   for north in [-90.0, -71.0, -33.0, 0.0, 45.0, 89.0] {
     for east in [-180.0, -80.0, 10.0, 33.0, 100.0] { receivers.push((north, east)) }
@@ -486,6 +530,7 @@ test "generated receivers agree with the model too" (
   lumpiness: Tenths,
   seed: u64,
   max_hops: Hops,
+  minimum: Degrees,
   width: SmallSide,
   height: SmallSide,
   range_km: Range,
@@ -499,6 +544,7 @@ test "generated receivers agree with the model too" (
     lumpiness: F64(lumpiness) / 10.0,
     seed,
     max_hops,
+    min_takeoff: each(0.0, F64(minimum)),
     width,
     height,
     range_km,

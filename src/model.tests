@@ -13,6 +13,7 @@ pub data Model {
   lumpiness: F64 = 0.6,
   seed: u64 = 1,
   max_hops: Int = 4,
+  min_takeoff: F64 = 0.0,
   width: Int,
   height: Int,
   range_km: Int = 10_000,
@@ -22,6 +23,7 @@ pub fn Model.arguments(self) -> Text {
   "--lat {@latitude} --lon {@longitude} -f {@frequency_mhz} --critical {@critical_mhz} "
     + "--layer-height {@height_km} --lumpiness {@lumpiness} --seed {@seed} "
     + "--max-hops {@max_hops} --size {@width}x{@height} --range {@range_km}"
+    + (if @min_takeoff == 0.0 { "" } else { " --min-takeoff {@min_takeoff}" })
 }
 
 fn turned(x: F64, y: F64, degrees: F64) -> (F64, F64) {
@@ -54,6 +56,7 @@ fn Model.lands(self, bearing: F64, distance_km: F64, hops: Int) -> Bool {
     y = (radius_km + height_km) * half_arc.cos() - radius_km
     steepness = (x * half_arc.sin() + y * half_arc.cos()) / x.hypot(y)
     if y < 0.0 or @frequency_mhz * steepness > critical_mhz { return false }
+    if index == 0 and y.atan2(x).to_degrees() < @min_takeoff { return false }
   }
 
   true
@@ -67,11 +70,6 @@ pub fn Model.fewest_hops(self, bearing: F64, distance_km: F64) -> Int? {
   none
 }
 
-fn Model.is_ray_above_ground(self, bearing: F64, length_km: F64) -> Bool {
-  (_, height_km) = @layer_at(bearing, length_km / 2.0)
-  (radius_km + height_km) * (length_km / 2.0 / radius_km).cos() >= radius_km
-}
-
 pub fn Model.skip_km(self, bearing: F64) -> Int? {
   // No hop is longer than two straight lines from the layer's top to the horizon.
   top_km = radius_km + @height_km * (1.0 + @lumpiness / 2.0)
@@ -81,8 +79,8 @@ pub fn Model.skip_km(self, bearing: F64) -> Int? {
     if F64(km) > limit_km { break }
     if @lands(bearing, F64(km), 1) { return km }
 
-    // The horizon can cut a landing short, so the kilometer that it's in is tried every 10 cm.
-    is_above = @is_ray_above_ground(bearing, F64(km))
+    // The lowest ray can cut a landing short, so the kilometer that it's in is tried every 10 cm.
+    is_above = @rays(bearing, F64(km), 1)[0].1 >= @min_takeoff
     if is_above != was_above {
       for step in 1..10_000 {
         if @lands(bearing, F64(km) - F64(step) / 10_000.0, 1) { return km }
@@ -174,9 +172,11 @@ pub fn Model.block(self, latitude: F64, longitude: F64) -> Text {
 
     weakest = rays.find_min_by(ray => ray.0) else panic("there's a hop")
     mhz = (100.0 * rays[weakest].0).floor() / 100.0
-    figures.push(mhz)
+    is_too_low = rays[0].1 < @min_takeoff
+    if not is_too_low { figures.push(mhz) }
     lines.add("  {counted(hops)}: up to {mhz.to_fixed(2)} MHz, ")
-    lines.add("takeoff {rays[0].1.to_fixed(1)} degrees, limited by hop {weakest + 1}\n")
+    lines.add("takeoff {rays[0].1.to_fixed(1)} degrees, limited by hop {weakest + 1}")
+    lines.add(if is_too_low { " (too low)\n" } else { "\n" })
   }
 
   highest = figures.max().map(mhz => "{mhz.to_fixed(2)} MHz") else "none"
