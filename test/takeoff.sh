@@ -1,0 +1,225 @@
+#!/bin/sh
+# Tests --min-takeoff with the built program, $PROGRAM. It runs in an empty folder.
+set -eu
+
+# Compares all that a run prints with standard input.
+expect_text() {
+  "$PROGRAM" "$@" -o map.ppm > out < /dev/null
+  diff - out
+}
+
+# A count that's too low keeps its line, and the receiver takes another hop.
+expect_text --lat 52.5 --lon 13.4 -f 18.1 --grid \
+  --min-takeoff 5 --to OM89 --to KO85 --to 51.5,-0.1 <<'END'
+Bearing  Skip distance
+N  000   1806 km
+NE 045   1203 km
+E  090   1113 km
+SE 135   1173 km
+S  180   1962 km
+SW 225   2130 km
+W  270   1968 km
+NW 315   1835 km
+
+The transmitter is at the center, north is up, and the nearest edge is 10000 km away.
+1 hop              #fad750 yellow
+2 hops             #78c864 green
+3 hops             #28a0a0 teal
+4 hops             #3c6ec8 blue
+skip zone          #be3237 red
+unreachable        #2a2f3e dark gray
+receiver           #ff6400 orange
+grid               #ffffff white
+The rings are 2000 km apart.
+
+To OM89: 7426 km on bearing 055, at pixel 642,228
+  Heard by 3 hops
+  Highest usable frequency: 23.72 MHz
+  1 hop: too long
+  2 hops: up to 22.09 MHz, takeoff 1.7 degrees, limited by hop 1 (too low)
+  3 hops: up to 23.72 MHz, takeoff 8.3 degrees, limited by hop 2
+  4 hops: up to 18.27 MHz, takeoff 14.3 degrees, limited by hop 2
+
+To KO85: 1570 km on bearing 068, at pixel 458,376
+  Heard by 1 hop
+  Highest usable frequency: 22.79 MHz
+  1 hop: up to 22.79 MHz, takeoff 17.8 degrees, limited by hop 1
+  2 hops: up to 13.71 MHz, takeoff 35.5 degrees, limited by hop 1
+  3 hops: up to 10.55 MHz, takeoff 47.1 degrees, limited by hop 1
+  4 hops: up to 9.23 MHz, takeoff 55.1 degrees, limited by hop 1
+
+To 51.5,-0.1: 929 km on bearing 268, at pixel 362,400
+  Not heard: skip zone
+  Highest usable frequency: 11.53 MHz
+  1 hop: up to 11.53 MHz, takeoff 30.6 degrees, limited by hop 1
+  2 hops: up to 8.04 MHz, takeoff 50.3 degrees, limited by hop 2
+  3 hops: up to 7.27 MHz, takeoff 61.1 degrees, limited by hop 3
+  4 hops: up to 6.95 MHz, takeoff 67.5 degrees, limited by hop 3
+END
+
+# The exact angle is at least 1.72 degrees, though it's printed as 1.7.
+expect_text --lat 52.5 --lon 13.4 -f 18.1 --size 200 \
+  --min-takeoff 1.72 --to OM89 <<'END'
+Bearing  Skip distance
+N  000   1806 km
+NE 045   1203 km
+E  090   1113 km
+SE 135   1173 km
+S  180   1962 km
+SW 225   2130 km
+W  270   1968 km
+NW 315   1835 km
+
+The transmitter is at the center, north is up, and the nearest edge is 10000 km away.
+1 hop              #fad750 yellow
+2 hops             #78c864 green
+3 hops             #28a0a0 teal
+4 hops             #3c6ec8 blue
+skip zone          #be3237 red
+unreachable        #2a2f3e dark gray
+receiver           #ff6400 orange
+
+To OM89: 7426 km on bearing 055, at pixel 160,57
+  Heard by 2 hops
+  Highest usable frequency: 23.72 MHz
+  1 hop: too long
+  2 hops: up to 22.09 MHz, takeoff 1.7 degrees, limited by hop 1
+  3 hops: up to 23.72 MHz, takeoff 8.3 degrees, limited by hop 2
+  4 hops: up to 18.27 MHz, takeoff 14.3 degrees, limited by hop 2
+END
+
+# A minimum of 0 leaves nothing out.
+expect_text --lat 52.5 --lon 13.4 -f 18.1 --size 200 \
+  --min-takeoff 0 --to OM89 <<'END'
+Bearing  Skip distance
+N  000   1806 km
+NE 045   1203 km
+E  090   1113 km
+SE 135   1173 km
+S  180   1962 km
+SW 225   2130 km
+W  270   1968 km
+NW 315   1835 km
+
+The transmitter is at the center, north is up, and the nearest edge is 10000 km away.
+1 hop              #fad750 yellow
+2 hops             #78c864 green
+3 hops             #28a0a0 teal
+4 hops             #3c6ec8 blue
+skip zone          #be3237 red
+unreachable        #2a2f3e dark gray
+receiver           #ff6400 orange
+
+To OM89: 7426 km on bearing 055, at pixel 160,57
+  Heard by 2 hops
+  Highest usable frequency: 23.72 MHz
+  1 hop: too long
+  2 hops: up to 22.09 MHz, takeoff 1.7 degrees, limited by hop 1
+  3 hops: up to 23.72 MHz, takeoff 8.3 degrees, limited by hop 2
+  4 hops: up to 18.27 MHz, takeoff 14.3 degrees, limited by hop 2
+END
+
+# Some bearings lose their only landings.
+expect_text --lat 52.5 --lon 13.4 -f 22 --size 200 \
+  --min-takeoff 8 <<'END'
+Bearing  Skip distance
+N  000   the signal never comes down
+NE 045   1635 km
+E  090   1427 km
+SE 135   1551 km
+S  180   the signal never comes down
+SW 225   the signal never comes down
+W  270   the signal never comes down
+NW 315   the signal never comes down
+
+The transmitter is at the center, north is up, and the nearest edge is 10000 km away.
+1 hop              #fad750 yellow
+2 hops             #78c864 green
+3 hops             #28a0a0 teal
+4 hops             #3c6ec8 blue
+skip zone          #be3237 red
+unreachable        #2a2f3e dark gray
+END
+
+# A ray at 6.9 degrees is the steepest that comes down, so this minimum leaves the skip distance.
+expect_text --lat 0 --lon 0 -f 22 --lumpiness 0 --max-hops 2 --size 100 \
+  --min-takeoff 6 --to 0,9 --to 0,24 <<'END'
+Bearing  Skip distance
+N  000   2583 km
+NE 045   2583 km
+E  090   2583 km
+SE 135   2583 km
+S  180   2583 km
+SW 225   2583 km
+W  270   2583 km
+NW 315   2583 km
+
+The transmitter is at the center, north is up, and the nearest edge is 10000 km away.
+1 hop              #fad750 yellow
+2 hops             #78c864 green
+skip zone          #be3237 red
+unreachable        #2a2f3e dark gray
+receiver           #ff6400 orange
+
+To 0,9: 1001 km on bearing 090, at pixel 55,50
+  Not heard: skip zone
+  Highest usable frequency: 12.99 MHz
+  1 hop: up to 12.99 MHz, takeoff 28.1 degrees, limited by hop 1
+  2 hops: up to 9.05 MHz, takeoff 48.4 degrees, limited by hop 1
+
+To 0,24: 2669 km on bearing 090, at pixel 63,50
+  Heard by 1 hop
+  Highest usable frequency: 22.24 MHz
+  1 hop: up to 22.24 MHz, takeoff 6.3 degrees, limited by hop 1
+  2 hops: up to 15.58 MHz, takeoff 20.7 degrees, limited by hop 1
+END
+
+# This one leaves nothing, so there's no skip zone either.
+expect_text --lat 0 --lon 0 -f 22 --lumpiness 0 --max-hops 2 --size 100 \
+  --min-takeoff 7.5 --to 0,9 <<'END'
+Bearing  Skip distance
+N  000   the signal never comes down
+NE 045   the signal never comes down
+E  090   the signal never comes down
+SE 135   the signal never comes down
+S  180   the signal never comes down
+SW 225   the signal never comes down
+W  270   the signal never comes down
+NW 315   the signal never comes down
+
+The transmitter is at the center, north is up, and the nearest edge is 10000 km away.
+1 hop              #fad750 yellow
+2 hops             #78c864 green
+skip zone          #be3237 red
+unreachable        #2a2f3e dark gray
+receiver           #ff6400 orange
+
+To 0,9: 1001 km on bearing 090, at pixel 55,50
+  Not heard: unreachable
+  Highest usable frequency: 12.99 MHz
+  1 hop: up to 12.99 MHz, takeoff 28.1 degrees, limited by hop 1
+  2 hops: up to 9.05 MHz, takeoff 48.4 degrees, limited by hop 1
+END
+
+# With 0, the map is the one that run.sh pins, and the text is the same as without the option.
+berlin() { "$PROGRAM" --lat 52.5 --lon 13.4 -f 18.1 "$@"; }
+berlin --min-takeoff 0 -o zero.ppm > zero
+berlin -o plain.ppm > plain
+[ "$(cksum < zero.ppm)" = '2313645535 1920015' ] || { echo "0 has changed the map"; exit 1; }
+cmp zero plain
+
+# From one minimum to the next, some pixels change, and none comes to be heard or takes fewer hops.
+# A color's red byte tells its count, and 9 stands for not heard.
+counts() {
+  berlin --size 200 --min-takeoff "$1" -o map.ppm > out
+  tail -c 120000 map.ppm | od -An -v -tu1 -w3 |
+    awk '{ print ($1 == 250 ? 1 : $1 == 120 ? 2 : $1 == 40 ? 3 : $1 == 60 ? 4 : 9) }'
+}
+
+counts 0 > lower
+for minimum in 1 5 10 20 90; do
+  counts $minimum > higher
+  paste lower higher | awk '$2 < $1 { gained++ } $2 > $1 { lost++ } END { exit gained || !lost }' ||
+    { echo "raising the minimum to $minimum gained a place, or lost none"; exit 1; }
+  mv higher lower
+done
