@@ -130,7 +130,8 @@ pub fn Signal.hop_limit_km(self) -> Int {
 }
 
 // Whether a first hop would clear both the horizon and the minimum, under a layer of this height.
-fn Signal.is_steep_enough(self, height_km: F64, length_km: F64) -> Bool {
+// It's inline so that the search works out the longest hop under the layer's floor only once.
+inline fn Signal.is_steep_enough(self, height_km: F64, length_km: F64) -> Bool {
   length_km <= hop.longest_km(height_km) and not hop.is_too_low(@min_takeoff, height_km, length_km)
 }
 
