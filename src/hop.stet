@@ -32,6 +32,8 @@ pub type MinTakeoff = F64 where 0.0 <= it <= 90.0, "must be from 0 to 90"
 
 // No angle is below 0, so a map that has no minimum needn't work any out.
 pub fn is_too_low(min_takeoff: MinTakeoff, height_km: F64, length_km: F64) -> Bool {
+  claim result == (takeoff_degrees(height_km, length_km) < min_takeoff)
+
   min_takeoff > 0.0 and takeoff_degrees(height_km, length_km) < min_takeoff
 }
 

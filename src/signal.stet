@@ -16,6 +16,11 @@ fn patch_for(layer: Layer, route: Route, length_km: F64, index: Int) -> Patch {
 
 // Whether the layer returns that hop. Only the first one has to leave from the antenna.
 fn Signal.makes_hop(self, route: Route, length_km: F64, index: Int) -> Bool {
+  // The minimum doesn't apply to later hops, and one of 0 refuses nothing.
+  claim if index != 0 or @min_takeoff == 0.0 {
+    result == hop.is_usable(@frequency_mhz, patch_for(@layer, route, length_km, index), length_km)
+  }
+
   patch = patch_for(@layer, route, length_km, index)
   hop.is_usable(@frequency_mhz, patch, length_km)
     and not (index == 0 and hop.is_too_low(@min_takeoff, patch.height_km, length_km))
@@ -163,7 +168,14 @@ fn Signal.flattest_hop_km(self, route: Route, km: Int) -> F64? {
     }
   }
 
+  proof a_step_back_stays_in_the_kilometer(F64(km), clear_km)
   F64(km) - clear_km
+}
+
+proof fn a_step_back_stays_in_the_kilometer(km: F64, back_km: F64) {
+  require km.is_finite(), 0.0 <= back_km <= 1.0
+
+  claim km - 1.0 <= km - back_km <= km
 }
 
 // The flattest ray carries the highest frequency, so it can land where no whole kilometer does.
@@ -231,6 +243,61 @@ pub proof fn lands_up_to_the_highest_limit(
             and signal.frequency_mhz <= limit.mhz
             and not limit.is_too_low(signal.min_takeoff))
       }
+    }
+  }
+}
+
+// How far above the horizon the first of a path's equal hops leaves.
+spec fn first_takeoff_degrees(layer: Layer, route: Route, distance_km: F64, hops: Hops) -> F64 {
+  length_km = distance_km / F64(hops)
+  hop.takeoff_degrees(patch_for(layer, route, length_km, 0).height_km, length_km)
+}
+
+pub proof fn no_place_is_reached_below_the_minimum(
+  signal: Signal,
+  route: Route,
+  distance_km: F64,
+  max_hops: Hops,
+) {
+  claim if signal.fewest_hops(route, distance_km, max_hops) is some(hops) {
+    not (first_takeoff_degrees(signal.layer, route, distance_km, hops) < signal.min_takeoff)
+  }
+
+  if signal.fewest_hops(route, distance_km, max_hops) is some(hops) {
+    prove signal.makes_hop(route, distance_km / F64(hops), 0)
+  }
+}
+
+pub proof fn raising_the_minimum_never_helps(
+  signal: Signal,
+  raised: MinTakeoff,
+  route: Route,
+  distance_km: F64,
+  max_hops: Hops,
+) {
+  require raised >= signal.min_takeoff
+
+  claim if signal.fewest_hops(route, distance_km, max_hops) returns before
+      and Signal { ..signal, min_takeoff: raised }.fewest_hops(
+        route, distance_km, max_hops,
+      ) returns after {
+    if after is some(hops) { before is some(fewest) and fewest <= hops }
+  }
+
+  stricter = Signal { ..signal, min_takeoff: raised }
+  prove every hops in 1..=max_hops {
+    if stricter.lands(route, distance_km, hops) returns still_lands
+        and signal.lands(route, distance_km, hops) returns did_land {
+      if still_lands { did_land }
+    }
+  }
+
+  if signal.fewest_hops(route, distance_km, max_hops) returns before {
+    prove every hops in 1..=(before else max_hops) {
+      signal.lands(route, distance_km, hops) returns _
+        and if stricter.lands(route, distance_km, hops) returns still_lands {
+          if still_lands { before == hops }
+        }
     }
   }
 }
