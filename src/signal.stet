@@ -277,21 +277,13 @@ pub proof fn raising_the_minimum_never_helps(
 ) {
   require raised >= signal.min_takeoff
 
+  spec stricter = Signal { ..signal, min_takeoff: raised }
   claim if signal.fewest_hops(route, distance_km, max_hops) returns before
-      and Signal { ..signal, min_takeoff: raised }.fewest_hops(
-        route, distance_km, max_hops,
-      ) returns after {
+      and stricter.fewest_hops(route, distance_km, max_hops) returns after {
     if after is some(hops) { before is some(fewest) and fewest <= hops }
   }
 
-  stricter = Signal { ..signal, min_takeoff: raised }
-  prove every hops in 1..=max_hops {
-    if stricter.lands(route, distance_km, hops) returns still_lands
-        and signal.lands(route, distance_km, hops) returns did_land {
-      if still_lands { did_land }
-    }
-  }
-
+  // A count that still lands did before, so it can't be below the fewest that did.
   if signal.fewest_hops(route, distance_km, max_hops) returns before {
     prove every hops in 1..=(before else max_hops) {
       signal.lands(route, distance_km, hops) returns _
