@@ -39,6 +39,7 @@ that the signal misses are dark gray. To see the textbook's rings, and then the 
 | `--lumpiness` | 0 to 1: the largest fraction by which the critical frequency strays. The height strays half as far | 0.6 |
 | `--seed` | chooses the pattern of lumps | 1 |
 | `--max-hops` | the most hops that a path may take, up to the palette's 12 | 4 |
+| `--min-takeoff` | 0 to 90: the lowest angle above the horizon that your antenna launches, in degrees | 0 |
 | `--size` | the map's size in pixels, as `800` or `1200x800` | 800 |
 | `--range` | km from the transmitter to the nearest edge, up to the antipode's 20016 | 10000 |
 | `--grid` | draws range rings and the eight bearings over the map, in white | off |
@@ -70,10 +71,33 @@ After the legend, each receiver gets a block, in the order given.
 - A count is `too long` if one of its hops needs a ray below the horizon. Otherwise its line has the
   highest multiple of 0.01 MHz that all its hops carry, the first hop's angle above the horizon, and
   the hop that carries the least, counted from the transmitter (the first, on a tie).
-- The highest usable frequency is the greatest of those, or `none` if every count is too long.
+- The highest usable frequency is the greatest of those, leaving out any that's too low (see below).
+  It's `none` if that leaves no count.
 
 A receiver that's on the map gets a hollow orange square, eleven pixels wide and two thick, over the
 grid. No square covers any receiver's own pixel. A receiver adds up to about 2 ms to the run.
+
+## Leaving out rays that your antenna can't launch
+Few antennas send anything along the horizon. With `--min-takeoff`, a path works only if its first
+hop leaves at or above that angle. Later hops need only clear the horizon. The map, the skip
+distances and the receivers go by the paths that are left, so a place may take more hops, or not be
+heard at all.
+
+    tmp/main --lat 52.5 --lon 13.4 -f 18.1 --min-takeoff 5 --to OM89 -o berlin.ppm
+
+A count that leaves below the angle keeps its figures, to show what a better antenna would give you.
+It's the exact angle that's compared, and not the printed one.
+
+    To OM89: 7426 km on bearing 055, at pixel 642,228
+      Heard by 3 hops
+      Highest usable frequency: 23.72 MHz
+      1 hop: too long
+      2 hops: up to 22.09 MHz, takeoff 1.7 degrees, limited by hop 1 (too low)
+      3 hops: up to 23.72 MHz, takeoff 8.3 degrees, limited by hop 2
+      4 hops: up to 18.27 MHz, takeoff 14.3 degrees, limited by hop 2
+
+A run takes longer where less is heard. With a high minimum, the default map takes about two
+seconds, and a receiver up to 6 ms.
 
 ## What's proved
 These hold for all options, in any run that doesn't crash.
@@ -85,13 +109,17 @@ These hold for all options, in any run that doesn't crash.
   no path reaches is in the skip zone exactly when it's nearer than the skip distance on either of
   the two traced bearings beside it. Otherwise it's unreachable. The only exceptions are the pixels
   past the antipode, and those of the grid and the markers that you asked for.
+- No pixel or receiver is reached by a path whose takeoff angle, as it's worked out, is below your
+  minimum. Raising the minimum never makes one hear you that didn't, or hear you by fewer hops.
+- The minimum refuses no hop after the first, and none at all if it's 0.
 - Each hop count has one color, which nothing else on the map shares. So do the markers.
 - A pixel is a marker's exactly when it's on the square around the pixel that was found for a
   receiver, and wasn't itself found for one.
 - At a given bearing and distance, a receiver has the hop count that a pixel centered there has on
   any map. It hears its highest usable frequency, as that's printed and read back, unless it's 0.00.
   It doesn't hear the next step up, or any frequency if there's none.
-- A count of hops works at exactly the frequencies up to its limit, and at none if it's too long.
+- A count of hops works at exactly the frequencies up to its limit, and at none if it's too long or
+  too low.
 - A single hop lands at a skip distance, or in the kilometer before it. None lands at an earlier
   whole kilometer, within the distance that's searched. Wherever several hops land, a single hop of
   their length does too.
@@ -108,9 +136,9 @@ writes the file. So these are tested. Some tests run the command, and compare it
 pixels with a plain model that shares only the noise library.
 - That each hop of a path is judged by the secant law, with your frequency, its own length and the
   layer above its own midpoint on the great circle.
-- The trigonometry: that the cap and the longest hop are a horizon ray's, and that the angle is
-  right. These are compared with rays that are traced as straight lines, and with the textbook's skip
-  distances.
+- The trigonometry: that the cap and the longest hop are a horizon ray's, and that the angles of
+  incidence and takeoff are right. These are compared with rays that are traced as straight lines,
+  and with the textbook's skip distances.
 - Each pixel's bearing and distance, and which pixels the grid's rings and lines cover.
 - That the search for a skip distance goes far enough and finds the landings between whole
   kilometers, and that the traced bearings keep the skip zone's edge within a pixel, or a kilometer
@@ -120,8 +148,9 @@ pixels with a plain model that shares only the noise library.
 - Reading a receiver's place, and finding its bearing, distance and pixel, which don't depend on the
   other receivers.
 - That a block's lines give that receiver's own figures, and that a frequency's steps are printed
-  0.01 MHz apart. Also the takeoff angle, the hop that limits a path, and whether a receiver that
-  isn't heard is in the skip zone.
+  0.01 MHz apart. Also the takeoff angle, which lines say `(too low)`, the hop that limits a path,
+  and whether a receiver that isn't heard is in the skip zone.
+- That the map and the text are as they were before `--min-takeoff`, without it or with 0.
 - The layer's bounds and means. The example's table and map are pinned, so a change to a default or
   to a seed's pattern is noticed.
 - Reading the options, and that extreme ones don't crash it.
