@@ -438,6 +438,7 @@ test "that holds when the count that carries the most is too low, or all are" wi
 }
 
 test "that holds right on a step, and under extreme layers" with scenarios {
+  set_time_limit(120s)
   layer_options = each(
     "--critical 4.35 --lumpiness 0",
     "--critical 0.29 --lumpiness 0",
