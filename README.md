@@ -100,40 +100,49 @@ A run takes longer where less is heard. With a high minimum, the default map tak
 seconds, and a receiver up to 6 ms.
 
 ## What's proved
-These hold for all options, in any run that doesn't crash.
-- The angle of incidence never exceeds the cap. A hop is usable exactly when the frequency is at most
-  the critical frequency times that angle's secant, and the hop is within the longest allowed.
-- The image that's passed on to be saved is a header with the width and height that you asked for,
-  and then exactly each pixel's red, green and blue. It depends on nothing but your options.
-- Each pixel shows the fewest equal hops that were all judged usable, within your maximum. One that
-  no path reaches is in the skip zone exactly when it's nearer than the skip distance on either of
-  the two traced bearings beside it. Otherwise it's unreachable. The only exceptions are the pixels
-  past the antipode, and those of the grid and the markers that you asked for.
-- No pixel or receiver is reached by a path whose takeoff angle, as it's worked out, is below your
-  minimum. Raising the minimum never makes one hear you that didn't, or hear you by fewer hops.
-- The minimum refuses no hop after the first, and none at all if it's 0.
-- Each hop count has one color, which nothing else on the map shares. So do the markers.
-- A pixel is a marker's exactly when it's on the square around the pixel that was found for a
-  receiver, and wasn't itself found for one.
-- At a given bearing and distance, a receiver has the hop count that a pixel centered there has on
-  any map. It hears its highest usable frequency, as that's printed and read back, unless it's 0.00.
-  It doesn't hear the next step up, or any frequency if there's none.
-- A count of hops works at exactly the frequencies up to its limit, and at none if it's too long or
-  too low.
-- A single hop lands at a skip distance, or in the kilometer before it. None lands at an earlier
-  whole kilometer, within the distance that's searched. Wherever several hops land, a single hop of
-  their length does too.
-- The table, the legend and the receivers' blocks are made from the same options as the map. They're
-  never printed to a stream that the image goes to, and are left out only if it goes to both standard
-  streams.
-- The only file that's saved is the one that you named. Apart from `--help`, the exit code is 0 only
-  if that save succeeded.
+These hold for all options, in any run that doesn't crash. They take the program's own angles,
+distances, layer and pixel positions as given. Working those out is only tested, and so is turning
+the answers into lines of text.
+
+Paths
+- A ray's angle of incidence never exceeds the cap.
+- A hop is usable exactly when it isn't too long, and the frequency is at most the critical frequency
+  times that angle's secant.
+- No place hears you by a path that leaves below your minimum takeoff angle. The minimum only refuses
+  first hops, and none if it's 0.
+- Raising the minimum never makes a place hear you that didn't, or hear you by fewer hops.
+- A single hop lands at each skip distance, or in the kilometer before it. None lands at an earlier
+  whole kilometer, as far as the search goes. A path of several hops never comes down sooner than a
+  single hop can.
+
+The map
+- Each pixel shows the fewest equal hops that work, up to your maximum. They work if each is usable
+  and the first isn't too low. The grid, the markers and the black past the antipode are drawn over
+  that.
+- Skip distances are found on a fan of bearings. A pixel that doesn't hear you is in the skip zone if
+  it's nearer than the skip distance on either bearing beside it. Otherwise it's unreachable.
+- Each hop count has one color, which nothing else on the map has. Only markers are orange.
+- Each marker is the hollow square described above, and none covers a receiver's own pixel.
 - The grid's ring spacing fits one to five times between the transmitter and the nearest edge.
 
+Receivers
+- A receiver has the hop count that a pixel centered on it has, on any map.
+- It hears you at its highest usable frequency as that's printed, unless it's 0.00, and not at the
+  next step up. If that's `none`, it hears no frequency.
+- Each count of hops works at every frequency up to its limit, and at none above. One that's too long
+  or too low never works.
+
+Output
+- The image is a header with the width and height that you asked for, and then exactly three bytes
+  for each pixel. It depends on nothing but your options.
+- The only file that's saved is the one that you named. Apart from `--help`, the exit code is 0 only
+  if that save succeeded. That the image reaches the file intact is only tested.
+- The text is made from the same options as the map. It never goes to the same stream as the image,
+  and is left out only if the image goes to both standard output and standard error.
+
 ## What's only tested
-The proofs take the geometry, the layer and the wording as they're written, and stop at the call that
-writes the file. So these are tested. Some tests run the command, and compare its table, blocks and
-pixels with a plain model that shares only the noise library.
+Some tests run the command, and compare its table, blocks and pixels with a plain model that shares
+only the noise library.
 - That each hop of a path is judged by the secant law, with your frequency, its own length and the
   layer above its own midpoint on the great circle.
 - The trigonometry: that the cap and the longest hop are a horizon ray's, and that the angles of
