@@ -1,0 +1,35 @@
+#!/bin/sh
+# Tests the built program, $PROGRAM, with streams that can't be written. It runs in an empty folder.
+set -eu
+[ -c /dev/full ] || { echo "there's no /dev/full" > "$SKIP_FILE"; exit 0; }
+
+# Descriptor 9 is a pipe that nobody has open for reading.
+mkfifo pipe
+exec 8<> pipe 9> pipe 8<&-
+
+berlin() { "$PROGRAM" --lat 52.5 --lon 13.4 -f 18.1 --size 50 --to OM89 "$@"; }
+berlin -o image > text
+
+# Takes the exit code, and then more options and redirections as a shell would read them.
+expect_exit() {
+  rm -f map.ppm out err
+  code=0
+  eval "(berlin $2)" || code=$?
+  [ "$code" = "$1" ] || { echo "$2: exit code $code, not $1"; exit 1; }
+}
+
+# Text that's lost on standard error is a failure, and the image is still whole.
+for lost in '2> /dev/full' '2>&-' '2>&9'; do
+  expect_exit 1 "-o /dev/stdout > map.ppm $lost"
+  cmp map.ppm image
+done
+
+# So is text that's cut short, here at 51,200 bytes.
+receivers=$(seq -f '--to %g,20' -48.6 0.1 48.5)
+berlin $receivers -o marked_image > long_text
+(ulimit -f 100; expect_exit 1 '$receivers -o /dev/stdout > out 2> err')
+cmp out marked_image
+head -c 51200 long_text | cmp - err
+
+# A bad option exits with 2, even if its message is lost.
+for lost in '2> /dev/full' '2>&-' '2>&9'; do expect_exit 2 "--max-hops 0 -o map.ppm $lost"; done
