@@ -151,7 +151,7 @@ fn deliver(out: Path, image: [u8], text: Str) {
   claim before io.save_or_print(path, _) { path == out and not io.save_or_print called }
   claim if succeeds { io.save_or_print returned _ }
 
-  // The text only goes to a stream that the image doesn't, and is printed if there is one.
+  // The text only goes to a stream that the image doesn't.
   claim never uses Stdout except [io.save_or_print, io.write_stdout]
   claim never uses Stderr except [io.save_or_print, io.print_error]
   claim before io.write_stdout(printed) {
@@ -162,9 +162,10 @@ fn deliver(out: Path, image: [u8], text: Str) {
     printed == text.trim_end() and io.is_same_file(out, stderr_path()) returned false
   }
 
+  // It only succeeds once a stream has taken all of the text, unless both streams are the image.
   claim if succeeds {
-    io.write_stdout returned _
-      or io.print_error called
+    io.write_stdout(text.bytes) returned _
+      or Stderr.write(text.bytes) returned :done
       or (io.is_same_file(out, stdout_path()) returned true
         and io.is_same_file(out, stderr_path()) returned true)
   }
