@@ -23,6 +23,8 @@
 11. No place is shown as hearing me by a path that leaves below my minimum takeoff angle.
 12. Raising the minimum never makes a place hear me that didn't, or hear me by fewer hops.
 13. Without `--min-takeoff`, or with 0, the map and the text are exactly as they were before it.
+14. Exit code 0 means that my whole image and all of my text were written, unless both streams were
+    the image.
 
 ## Other rules
 - A hop that's longer than the horizon allows is refused, and isn't judged at the capped angle.

@@ -145,6 +145,11 @@ fn Options.map_file(self, signal: Signal, transmitter: Site, view: View) -> List
 fn stdout_path() -> Path { "/dev/stdout" }
 fn stderr_path() -> Path { "/dev/stderr" }
 
+// Unlike io.print_error, this fails if any of the text is lost.
+fn write_stderr(text: Str) {
+  if Stderr.write(text) is :failed(reason) { fail io.Error { path: "standard error", reason } }
+}
+
 // Saves the image, and prints the text. Nothing may follow an image's pixels.
 fn deliver(out: Path, image: [u8], text: Str) {
   claim never uses files except [io.is_same_file, io.save_or_print]
@@ -153,13 +158,13 @@ fn deliver(out: Path, image: [u8], text: Str) {
 
   // The text only goes to a stream that the image doesn't.
   claim never uses Stdout except [io.save_or_print, io.write_stdout]
-  claim never uses Stderr except [io.save_or_print, io.print_error]
+  claim never uses Stderr except [io.save_or_print, Stderr.write]
   claim before io.write_stdout(printed) {
     printed == text.bytes and io.is_same_file(out, stdout_path()) returned false
   }
 
-  claim before io.print_error(printed) {
-    printed == text.trim_end() and io.is_same_file(out, stderr_path()) returned false
+  claim before Stderr.write(printed) {
+    printed == text.bytes and io.is_same_file(out, stderr_path()) returned false
   }
 
   // It only succeeds once a stream has taken all of the text, unless both streams are the image.
@@ -173,11 +178,7 @@ fn deliver(out: Path, image: [u8], text: Str) {
   is_stdout_free = not io.is_same_file(out, stdout_path())
   is_stderr_free = not io.is_same_file(out, stderr_path())
   io.save_or_print(out, add => add(image))
-  if is_stdout_free {
-    io.write_stdout(text)
-  } else if is_stderr_free {
-    io.print_error(text.trim_end())
-  }
+  if is_stdout_free { io.write_stdout(text) } else if is_stderr_free { write_stderr(text) }
 }
 
 fn main() -> u8 {
