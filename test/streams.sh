@@ -31,5 +31,9 @@ berlin $receivers -o marked_image > long_text
 cmp out marked_image
 head -c 51200 long_text | cmp - err
 
+# A closed stream isn't the image, even if the image is thrown away.
+expect_exit 1 '-o /dev/stdout > /dev/null 2>&-'
+expect_exit 1 '-o /dev/stderr >&- 2> /dev/null'
+
 # A bad option exits with 2, even if its message is lost.
 for lost in '2> /dev/full' '2>&-' '2>&9'; do expect_exit 2 "--max-hops 0 -o map.ppm $lost"; done
