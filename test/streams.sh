@@ -35,5 +35,21 @@ head -c 51200 long_text | cmp - err
 expect_exit 1 '-o /dev/stdout > /dev/null 2>&-'
 expect_exit 1 '-o /dev/stderr >&- 2> /dev/null'
 
+# Every pairing of streams. A run succeeds exactly when those that it needs can be written.
+is_writable() { case $1 in *out | *err | */dev/null) ;; *) false ;; esac; }
+for target in map.ppm /dev/stdout /dev/stderr; do
+  for stdout in '> out' '> /dev/null' '> /dev/full' '>&-' '>&9'; do
+    for stderr in '2> err' '2> /dev/null' '2> /dev/full' '2>&-' '2>&9'; do
+      expected=0
+      is_writable "$stdout" || expected=1
+      is_writable "$stderr" || [ $target = map.ppm ] || expected=1
+
+      # SIGPIPE ends a run whose image nobody is reading from standard output.
+      if [ "$target $stdout" = '/dev/stdout >&9' ]; then expected=141; fi
+      expect_exit $expected "-o $target $stdout $stderr"
+    done
+  done
+done
+
 # A bad option exits with 2, even if its message is lost.
 for lost in '2> /dev/full' '2>&-' '2>&9'; do expect_exit 2 "--max-hops 0 -o map.ppm $lost"; done
