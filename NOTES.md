@@ -60,5 +60,6 @@
   that rule 8 can't be tried on.
 - If the image goes to standard output, as with `-o /dev/stdout`, the text goes to standard error.
   If that's the image too, as with `2>&1`, the text is left out.
+- A closed stream counts as one that can't be written, even if the image goes to `/dev/null`.
 - The map is built in memory, at six bytes a pixel. If the system refuses that memory, the program
   ends with code 102. A side can be at most 1,000,000 pixels, which keeps the arithmetic in range.

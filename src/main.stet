@@ -144,6 +144,12 @@ fn Options.map_file(self, signal: Signal, transmitter: Site, view: View) -> List
 // A claim can't write out a path, so these name them.
 fn stdout_path() -> Path { "/dev/stdout" }
 fn stderr_path() -> Path { "/dev/stderr" }
+fn null_path() -> Path { "/dev/null" }
+
+// Whether the run has found that a write to this stream can't end up in the image.
+spec fn cannot_spoil_image(stream: Path, out: Path) -> Bool {
+  io.is_same_file(out, stream) returned false or io.is_same_file(out, null_path()) returned true
+}
 
 // Unlike io.print_error, this fails if any of the text is lost.
 fn write_stderr(text: Str) {
@@ -156,15 +162,15 @@ fn deliver(out: Path, image: [u8], text: Str) {
   claim before io.save_or_print(path, _) { path == out and not io.save_or_print called }
   claim if succeeds { io.save_or_print returned _ }
 
-  // The text only goes to a stream that the image doesn't.
+  // The text never ends up in the image.
   claim never uses Stdout except [io.save_or_print, io.write_stdout]
   claim never uses Stderr except [io.save_or_print, Stderr.write]
   claim before io.write_stdout(printed) {
-    printed == text.bytes and io.is_same_file(out, stdout_path()) returned false
+    printed == text.bytes and cannot_spoil_image(stdout_path(), out)
   }
 
   claim before Stderr.write(printed) {
-    printed == text.bytes and io.is_same_file(out, stderr_path()) returned false
+    printed == text.bytes and cannot_spoil_image(stderr_path(), out)
   }
 
   // It only succeeds once a stream has taken all of the text, unless both streams are the image.
@@ -172,13 +178,22 @@ fn deliver(out: Path, image: [u8], text: Str) {
     io.write_stdout(text.bytes) returned _
       or Stderr.write(text.bytes) returned :done
       or (io.is_same_file(out, stdout_path()) returned true
-        and io.is_same_file(out, stderr_path()) returned true)
+        and io.is_same_file(out, stderr_path()) returned true
+        and io.is_same_file(out, null_path()) returned false)
   }
 
   is_stdout_free = not io.is_same_file(out, stdout_path())
   is_stderr_free = not io.is_same_file(out, stderr_path())
   io.save_or_print(out, add => add(image))
-  if is_stdout_free { io.write_stdout(text) } else if is_stderr_free { write_stderr(text) }
+  if is_stdout_free {
+    io.write_stdout(text)
+  } else if is_stderr_free {
+    write_stderr(text)
+  } else if io.is_same_file(out, null_path()) {
+    // A closed stream passes for /dev/null, and only a write tells them apart.
+    io.write_stdout(text)
+    write_stderr(text)
+  }
 }
 
 fn main() -> u8 {
