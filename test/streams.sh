@@ -35,6 +35,10 @@ head -c 51200 long_text | cmp - err
 expect_exit 1 '-o /dev/stdout > /dev/null 2>&-'
 expect_exit 1 '-o /dev/stderr >&- 2> /dev/null'
 
+# The message about lost text doesn't follow an image on standard error.
+expect_exit 1 '-o /dev/stderr 2> map.ppm > /dev/full'
+cmp map.ppm image
+
 # Every pairing of streams. A run succeeds exactly when those that it needs can be written.
 is_writable() { case $1 in *out | *err | */dev/null) ;; *) false ;; esac; }
 for target in map.ppm /dev/stdout /dev/stderr; do
