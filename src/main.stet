@@ -86,6 +86,14 @@ claim before deliver(out, image, text) {
   }
 }
 
+// No message ever follows the image, even when the run fails.
+claim before Log.line(_) {
+  not io.save_or_print called or any cli.read<Options>(_, _, _, _, _) returned options {
+    cannot_spoil_image(stderr_path(), options.out.path())
+  }
+}
+
+claim never uses Log except [Log.line, deliver]
 claim never uses files except [deliver]
 claim never uses Stdout except [deliver, cli.read, cli.report]
 claim never uses Stderr except [deliver, cli.report, io.report]

@@ -40,6 +40,7 @@ expect_exit 1 '-o /dev/stderr 2> map.ppm > /dev/full'
 cmp map.ppm image
 
 # Every pairing of streams. A run succeeds exactly when those that it needs can be written.
+# Whether or not it does, a file that gets the image has nothing else in it.
 is_writable() { case $1 in *out | *err | */dev/null) ;; *) false ;; esac; }
 for target in map.ppm /dev/stdout /dev/stderr; do
   for stdout in '> out' '> /dev/null' '> /dev/full' '>&-' '>&9'; do
@@ -51,6 +52,17 @@ for target in map.ppm /dev/stdout /dev/stderr; do
       # SIGPIPE ends a run whose image nobody is reading from standard output.
       if [ "$target $stdout" = '/dev/stdout >&9' ]; then expected=141; fi
       expect_exit $expected "-o $target $stdout $stderr"
+
+      case "$target $stdout $stderr" in
+        map.ppm*) cmp map.ppm image ;;
+        '/dev/stdout > out '*) cmp out image ;;
+        /dev/stderr*' 2> err') cmp err image ;;
+      esac
+
+      # Standard error has the reason for a failure, unless it's the image.
+      if [ "$expected $stderr" = '1 2> err' ] && [ $target != /dev/stderr ]; then
+        grep -q '^skipmap: "standard output": ' err
+      fi
     done
   done
 done
