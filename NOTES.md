@@ -25,6 +25,7 @@
 13. Without `--min-takeoff`, or with 0, the map and the text are exactly as they were before it.
 14. Exit code 0 means that my whole image and all of my text were written, unless both streams were
     the image.
+15. Nothing ever follows an image's last pixel, even when the run fails.
 
 ## Other rules
 - A hop that's longer than the horizon allows is refused, and isn't judged at the capped angle.
@@ -60,6 +61,8 @@
   that rule 8 can't be tried on.
 - If the image goes to standard output, as with `-o /dev/stdout`, the text goes to standard error.
   If that's the image too, as with `2>&1`, the text is left out.
+- If `--out` is standard error, a save that fails gets no message, since all or part of an image may
+  be there already. It does get one if standard error is a file that's still empty.
 - A closed stream counts as one that can't be written, even if the image goes to `/dev/null`.
 - The map is built in memory, at six bytes a pixel. If the system refuses that memory, the program
   ends with code 102. A side can be at most 1,000,000 pixels, which keeps the arithmetic in range.

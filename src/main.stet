@@ -88,12 +88,14 @@ claim before deliver(out, image, text) {
 
 // No message ever follows the image, even when the run fails.
 claim before Log.line(_) {
-  not io.save_or_print called or any cli.read<Options>(_, _, _, _, _) returned options {
-    cannot_spoil_image(stderr_path(), options.out.path())
-  }
+  not io.save_or_print called
+    or last is_stderr_empty returned true
+    or any cli.read<Options>(_, _, _, _, _) returned options {
+      cannot_spoil_image(stderr_path(), options.out.path())
+    }
 }
 
-claim never uses Log except [Log.line, deliver]
+claim never uses Log except [Log.line, Stderr.write]
 claim never uses files except [deliver]
 claim never uses Stdout except [deliver, cli.read, cli.report]
 claim never uses Stderr except [deliver, cli.report, io.report]
@@ -164,9 +166,18 @@ fn write_stderr(text: Str) {
   if Stderr.write(text) is :failed(reason) { fail io.Error { path: "standard error", reason } }
 }
 
+// A pipe has no size, so only a file can be known to hold no part of an image.
+fn is_stderr_empty() -> Bool {
+  found = io.stat(stderr_path()) catch _ { return false }
+  found is some(stat) and stat.kind is :file and stat.size == 0
+}
+
+// A failure that gets no message, since that would follow the image on standard error.
+type SilentFailure {}
+
 // Saves the image, and prints the text. Nothing may follow an image's pixels.
 fn deliver(out: Path, image: [u8], text: Str) {
-  claim never uses files except [io.is_same_file, io.save_or_print]
+  claim never uses files except [io.is_same_file, io.stat, io.save_or_print]
   claim before io.save_or_print(path, _) { path == out and not io.save_or_print called }
   claim if succeeds { io.save_or_print returned _ }
 
@@ -192,15 +203,20 @@ fn deliver(out: Path, image: [u8], text: Str) {
 
   is_stdout_free = not io.is_same_file(out, stdout_path())
   is_stderr_free = not io.is_same_file(out, stderr_path())
-  io.save_or_print(out, add => add(image))
-  if is_stdout_free {
-    io.write_stdout(text)
-  } else if is_stderr_free {
-    write_stderr(text)
-  } else if io.is_same_file(out, null_path()) {
-    // A closed stream passes for /dev/null, and only a write tells them apart.
-    io.write_stdout(text)
-    write_stderr(text)
+  {
+    io.save_or_print(out, add => add(image))
+    if is_stdout_free {
+      io.write_stdout(text)
+    } else if is_stderr_free {
+      write_stderr(text)
+    } else if io.is_same_file(out, null_path()) {
+      // A closed stream passes for /dev/null, and only a write tells them apart.
+      io.write_stdout(text)
+      write_stderr(text)
+    }
+  } catch e {
+    if is_stderr_free or is_stderr_empty() { fail e }
+    fail SilentFailure {}
   }
 }
 
@@ -226,7 +242,12 @@ fn main() -> u8 {
   )
   blocks = report.receiver_blocks(signal, transmitter, options.max_hops, view, options.receivers)
   text = "{report.skip_table(signal, transmitter)}\n{legend}{blocks}"
-  deliver(options.out.path(), image, text) catch e { return io.report(1, "skipmap: {e}") }
+  deliver(options.out.path(), image, text) catch e {
+    return match e {
+      io.Error(reason) => io.report(1, "skipmap: {reason}")
+      SilentFailure(_) => 1
+    }
+  }
 
   0
 }

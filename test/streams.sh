@@ -38,6 +38,14 @@ expect_exit 1 '-o /dev/stderr >&- 2> /dev/null'
 # The message about lost text doesn't follow an image on standard error.
 expect_exit 1 '-o /dev/stderr 2> map.ppm > /dev/full'
 cmp map.ppm image
+berlin -o /dev/stderr 2>&1 > /dev/full | cmp - image
+
+# If the save fails with nothing on standard error, it's explained. An old image there is spared.
+(ulimit -f 1; expect_exit 1 '-o map.ppm 2> map.ppm')
+grep -q '^skipmap: "map.ppm": ' map.ppm
+cp image old.ppm
+(ulimit -f 20; expect_exit 1 '--size 100 -o old.ppm 2>> old.ppm')
+cmp old.ppm image
 
 # Every pairing of streams. A run succeeds exactly when those that it needs can be written.
 # Whether or not it does, a file that gets the image has nothing else in it.
