@@ -284,3 +284,67 @@ cmp out many.ppm
 cmp err text
 many -o /dev/stdout > merged.ppm 2>&1
 cmp merged.ppm many.ppm
+
+# On either side of the most that a patch returns, the table and a receiver under it agree.
+patch='--lat -63 --lon 82 --lumpiness 1 --seed 435 --size 100 --to -55.771273,93.818472'
+expect_text $patch -f 11.7398 <<'END'
+Bearing  Skip distance
+N  000    787 km
+NE 045   1042 km
+E  090    804 km
+SE 135    719 km
+S  180    775 km
+SW 225    698 km
+W  270    631 km
+NW 315    664 km
+
+The transmitter is at the center, north is up, and the nearest edge is 10000 km away.
+1 hop              #fad750 yellow
+2 hops             #78c864 green
+3 hops             #28a0a0 teal
+4 hops             #3c6ec8 blue
+skip zone          #be3237 red
+unreachable        #2a2f3e dark gray
+receiver           #ff6400 orange
+
+To -55.771273,93.818472: 1043 km on bearing 045, at pixel 53,46
+  Heard by 1 hop
+  Highest usable frequency: 11.73 MHz
+  1 hop: up to 11.73 MHz, takeoff 25.4 degrees, limited by hop 1
+  2 hops: up to 5.58 MHz, takeoff 44.2 degrees, limited by hop 2
+  3 hops: up to 4.50 MHz, takeoff 56.0 degrees, limited by hop 3
+  4 hops: up to 4.13 MHz, takeoff 63.4 degrees, limited by hop 4
+END
+
+expect_text $patch -f 11.74 <<'END'
+Bearing  Skip distance
+N  000    787 km
+NE 045   the signal never comes down
+E  090    804 km
+SE 135    719 km
+S  180    775 km
+SW 225    698 km
+W  270    631 km
+NW 315    665 km
+
+The transmitter is at the center, north is up, and the nearest edge is 10000 km away.
+1 hop              #fad750 yellow
+2 hops             #78c864 green
+3 hops             #28a0a0 teal
+4 hops             #3c6ec8 blue
+skip zone          #be3237 red
+unreachable        #2a2f3e dark gray
+receiver           #ff6400 orange
+
+To -55.771273,93.818472: 1043 km on bearing 045, at pixel 53,46
+  Not heard: unreachable
+  Highest usable frequency: 11.73 MHz
+  1 hop: up to 11.73 MHz, takeoff 25.4 degrees, limited by hop 1
+  2 hops: up to 5.58 MHz, takeoff 44.2 degrees, limited by hop 2
+  3 hops: up to 4.50 MHz, takeoff 56.0 degrees, limited by hop 3
+  4 hops: up to 4.13 MHz, takeoff 63.4 degrees, limited by hop 4
+END
+
+# Within 2 Hz of it, the table may miss the landing, but the receiver doesn't.
+"$PROGRAM" $patch -f 11.7398157 -o map.ppm > out
+grep -qx '  Heard by 1 hop' out

@@ -223,3 +223,64 @@ for minimum in 1 5 10 20 90; do
     { echo "raising the minimum to $minimum gained a place, or lost none"; exit 1; }
   mv higher lower
 done
+
+# The highest usable frequency leaves out a count that's too low, and is none if no count is left.
+expect_text --lat 52.5 --lon 13.4 -f 18.1 --size 200 \
+  --min-takeoff 5 --to FN31pr <<'END'
+Bearing  Skip distance
+N  000   1806 km
+NE 045   1203 km
+E  090   1113 km
+SE 135   1173 km
+S  180   1962 km
+SW 225   2130 km
+W  270   1968 km
+NW 315   1835 km
+
+The transmitter is at the center, north is up, and the nearest edge is 10000 km away.
+1 hop              #fad750 yellow
+2 hops             #78c864 green
+3 hops             #28a0a0 teal
+4 hops             #3c6ec8 blue
+skip zone          #be3237 red
+unreachable        #2a2f3e dark gray
+receiver           #ff6400 orange
+
+To FN31pr: 6229 km on bearing 296, at pixel 44,72
+  Not heard: unreachable
+  Highest usable frequency: 17.26 MHz
+  1 hop: too long
+  2 hops: up to 19.62 MHz, takeoff 3.7 degrees, limited by hop 1 (too low)
+  3 hops: up to 17.26 MHz, takeoff 11.3 degrees, limited by hop 1
+  4 hops: up to 13.85 MHz, takeoff 17.3 degrees, limited by hop 2
+END
+
+expect_text --lat 52.5 --lon 13.4 -f 18.1 --size 200 \
+  --min-takeoff 20 --to FN31pr <<'END'
+Bearing  Skip distance
+N  000   the signal never comes down
+NE 045   1203 km
+E  090   1113 km
+SE 135   1173 km
+S  180   the signal never comes down
+SW 225   the signal never comes down
+W  270   the signal never comes down
+NW 315   the signal never comes down
+
+The transmitter is at the center, north is up, and the nearest edge is 10000 km away.
+1 hop              #fad750 yellow
+2 hops             #78c864 green
+3 hops             #28a0a0 teal
+4 hops             #3c6ec8 blue
+skip zone          #be3237 red
+unreachable        #2a2f3e dark gray
+receiver           #ff6400 orange
+
+To FN31pr: 6229 km on bearing 296, at pixel 44,72
+  Not heard: unreachable
+  Highest usable frequency: none
+  1 hop: too long
+  2 hops: up to 19.62 MHz, takeoff 3.7 degrees, limited by hop 1 (too low)
+  3 hops: up to 17.26 MHz, takeoff 11.3 degrees, limited by hop 1 (too low)
+  4 hops: up to 13.85 MHz, takeoff 17.3 degrees, limited by hop 2 (too low)
+END
