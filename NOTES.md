@@ -14,6 +14,7 @@
    shares.
 5. The file's header states its width and height, and exactly three bytes per pixel follow it.
 6. The skip distance that's printed is where the signal first comes down, and the map agrees.
+   README.md gives the one exception, under the table.
 7. The same options and seed always give me the same map.
 8. If I run again at a receiver's printed highest usable frequency, it hears me. At 0.01 MHz more,
    it doesn't.
@@ -45,8 +46,6 @@
   about 3% off at the default lumpiness, and 6% at a lumpiness of 1.
 - A pixel shows what happens at its center. One that's centered on the transmitter counts as north.
 - A skip distance is rounded up to a whole kilometer, and doesn't depend on the map's size or range.
-  A landing that's narrower than a kilometer can be missed, if the frequency is within 0.001% of
-  the highest that its patch returns.
 - The skip zone is traced on bearings about a pixel apart, so its edge can be a pixel off, or a
   kilometer if that's more.
 - The grid is within half a pixel of its rings and bearings. Where a line falls between two columns

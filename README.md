@@ -22,6 +22,11 @@ That prints this table, and then the map's scale and legend.
     W  270   1968 km
     NW 315   1835 km
 
+The table can miss a landing that's narrower than a kilometer, if your frequency is within 0.001% of
+the most that a patch of the layer returns. It then gives a later landing, or says that the signal
+never comes down. In one case at 11.74 MHz, that took a frequency within 2 Hz. A receiver is judged
+at its exact spot, so where the two disagree, its `Heard by` is the one to trust.
+
 The transmitter is at the center, north is up, and bearings and distances from the center are true.
 One hop is yellow, two are green, three teal and four blue. The skip zone is red, and other places
 that the signal misses are dark gray. To see the textbook's rings, and then the whole earth:
@@ -149,9 +154,9 @@ only the noise library.
   incidence and takeoff are right. These are compared with rays that are traced as straight lines,
   and with the textbook's skip distances.
 - Each pixel's bearing and distance, and which pixels the grid's rings and lines cover.
-- That the search for a skip distance goes far enough and finds the landings between whole
-  kilometers, and that the traced bearings keep the skip zone's edge within a pixel, or a kilometer
-  if that's more.
+- That the search for a skip distance goes far enough, and misses a landing between whole kilometers
+  only within the 0.001% given under the table. Also that the traced bearings keep the skip zone's
+  edge within a pixel, or a kilometer if that's more.
 - That each line of the table has its own bearing's skip distance, that the map agrees with it, and
   that the legend gives the map's colors and scale.
 - Reading a receiver's place, and finding its bearing, distance and pixel, which don't depend on the

@@ -209,7 +209,7 @@ test "once the frequency is too high for a skip distance within reach, nothing l
     }
   }
 
-  // NOTES.md allows this margin, for the very top of a patch.
+  // README.md allows this margin, for the very top of a patch.
   signal = Signal { frequency_mhz: 1.00001 * high_mhz, layer: sky, min_takeoff }
   for tenths in 0..=10 * reach_km { expect not model_lands(signal, F64(tenths) / 10.0, 1) }
 }
