@@ -78,7 +78,11 @@ berlin -o /dev/stderr 2>&1 > /dev/full | cmp - image
 grep -q '^skipmap: "map.ppm": ' map.ppm
 cp image old.ppm
 (ulimit -f 20; expect_exit 1 '--size 100 -o old.ppm 2>> old.ppm')
-cmp old.ppm image
+size=$(wc -c < image)
+head -c $size old.ppm | cmp - image
+
+# Only a development build, such as `stet test` makes, has its runtime log the failed write too.
+test "$(tail -c +$((size + 1)) old.ppm | grep -cv '^Disk.write_at failed: too_large ')" = 0
 
 # Every pairing of streams. A run succeeds exactly when those that it needs can be written.
 # Whether or not it does, a file that gets the image has nothing else in it.
