@@ -1,9 +1,7 @@
 # Notes
 
 ## Open questions
-- **Should the highest usable frequency count a path that's too low?** The ticket for `--min-takeoff`
-  doesn't say. It's left out, since rule 8 says that a run at that frequency is heard. So the figure
-  can be below one on a `(too low)` line, and is `none` if every count is too long or too low.
+None.
 
 ## Rules that must always hold
 1. No ray meets the layer at a wider angle than one that left along the horizon.
@@ -58,8 +56,6 @@
 - The hop that limits a path is chosen by the exact frequencies, before they're rounded down.
 - A path that carries less than 0.01 MHz prints `0.00 MHz`. `-f` refuses 0, so that's the one figure
   that rule 8 can't be tried on.
-- If the image goes to standard output, as with `-o /dev/stdout`, the text goes to standard error.
-  If that's the image too, as with `2>&1`, the text is left out.
 - If `--out` is standard error, a save that fails gets no message, since all or part of an image may
   be there already. It does get one if standard error is a file that's still empty.
 - A closed stream counts as one that can't be written, even if the image goes to `/dev/null`.

@@ -50,8 +50,15 @@ that the signal misses are dark gray. To see the textbook's rings, and then the 
 | `--grid` | draws range rings and the eight bearings over the map, in white | off |
 | `--to` | a receiver to report on and mark, as `LAT,LON` or a Maidenhead locator. It can be repeated | |
 
-It exits with 2 for a bad option, and 1 if it can't write. The default map takes under a second. One
-of 10,000 by 10,000 pixels and 12 hops takes three minutes on four cores, and 600 MB of memory.
+The default map takes under a second. One of 10,000 by 10,000 pixels and 12 hops takes three minutes
+on four cores, and 600 MB of memory.
+
+With `-o /dev/stdout`, the text goes to standard error. If both streams are the image, as when you
+add `2>&1`, the text is left out.
+
+It exits with 2 for a bad option, and 1 if any of the image or the text can't be written. It says why
+on standard error, unless the image has gone there. If the image goes to standard output and that's a
+pipe with no reader, it ends quietly with 141, as other commands do.
 
 ## Does a station hear me?
 Give its place as `51.5,-0.1`, or as a locator of four or six characters in any case, such as `IO91`
@@ -142,8 +149,11 @@ Output
   for each pixel. It depends on nothing but your options.
 - The only file that's saved is the one that you named. Apart from `--help`, the exit code is 0 only
   if that save succeeded. That the image reaches the file intact is only tested.
-- The text is made from the same options as the map. It never goes to the same stream as the image,
-  and is left out only if the image goes to both standard output and standard error.
+- The text is made from the same options as the map. Apart from `--help`, the exit code is 0 only if
+  a stream took all of it, or the image went to both standard output and standard error.
+- Neither the text nor a failure's message follows the image on its stream, unless that's
+  `/dev/null`. Finding which streams the image goes to, and whether standard error is still empty
+  after a failure, is only tested.
 
 ## What's only tested
 Some tests run the command, and compare its table, blocks and pixels with a plain model that shares
@@ -169,6 +179,7 @@ only the noise library.
   to a seed's pattern is noticed.
 - Reading the options, and that extreme ones don't crash it.
 - That the file holds just the image, or else its old contents if a save fails.
+- The exit codes and messages when a stream is full, closed or unread, or a file can't grow.
 
 ## What's checked as it runs
 Each option is checked against its range as it's read. That an image has width times height pixels,
