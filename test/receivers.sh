@@ -1,15 +1,9 @@
 #!/bin/sh
-# Tests --to with the built program, $PROGRAM. It runs in an empty folder.
-set -eu
-
-# Compares all that a run prints with standard input.
-expect_text() {
-  "$PROGRAM" "$@" -o map.ppm > out < /dev/null
-  diff - out
-}
+# Tests --to.
+. "$(dirname "$0")/helpers.sh"
 
 # Heard, in the skip zone and unreachable, with a grid.
-expect_text --lat 52.5 --lon 13.4 -f 18.1 --grid \
+expect_text $berlin --grid \
   --to OM89 --to 51.5,-0.1 --to GN37 --to FN31pr --to -17,12 <<'END'
 Bearing  Skip distance
 N  000   1806 km
@@ -272,19 +266,6 @@ To io91wm: 16995 km on bearing 319, off the map
   6 hops: up to 15.50 MHz, takeoff 4.7 degrees, limited by hop 2
 END
 
-# Thousands of receivers each get a block, which goes wherever the rest of the text does.
-receivers=$(for field in A B C D E F G H I J K L M N O P Q R; do
-  for square in $(seq -w 0 99); do echo "--to ${field}E$square --to J$field${square}xx"; done
-done)
-many() { "$PROGRAM" --lat 52 --lon 13 -f 14 --max-hops 12 --size 200 $receivers "$@"; }
-many -o many.ppm > text
-test "$(grep -c '^To ' text)" = 3600
-many -o /dev/stdout > out 2> err
-cmp out many.ppm
-cmp err text
-many -o /dev/stdout > merged.ppm 2>&1
-cmp merged.ppm many.ppm
-
 # On either side of the most that a patch returns, the table and a receiver under it agree.
 patch='--lat -63 --lon 82 --lumpiness 1 --seed 435 --size 100 --to -55.771273,93.818472'
 expect_text $patch -f 11.7398 <<'END'
@@ -346,5 +327,5 @@ To -55.771273,93.818472: 1043 km on bearing 045, at pixel 53,46
 END
 
 # Within 2 Hz of it, the table may miss the landing, but the receiver doesn't.
-"$PROGRAM" $patch -f 11.7398157 -o map.ppm > out
+skipmap $patch -f 11.7398157 -o map.ppm > out
 grep -qx '  Heard by 1 hop' out

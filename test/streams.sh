@@ -1,22 +1,6 @@
 #!/bin/sh
-# Tests the built program, $PROGRAM, with streams that can't be written. It runs in an empty folder.
-set -eu
-[ -c /dev/full ] || { echo "there's no /dev/full" > "$SKIP_FILE"; exit 0; }
-
-# Descriptor 9 is a pipe that nobody has open for reading.
-mkfifo pipe
-exec 8<> pipe 9> pipe 8<&-
-
-berlin() { "$PROGRAM" --lat 52.5 --lon 13.4 -f 18.1 --size 50 --to OM89 "$@"; }
-berlin -o image > out
-
-# Takes the exit code, and then more options and redirections as a shell would read them.
-expect_exit() {
-  rm -f map.ppm out err
-  code=0
-  eval "(berlin $2)" || code=$?
-  [ "$code" = "$1" ] || { echo "$2: exit code $code, not $1"; exit 1; }
-}
+# Tests which stream the image and the text go to, and what happens if one can't be written.
+. "$(dirname "$0")/helpers.sh"
 
 # A run that can write everything has the image on one stream, and the text on the other.
 printf 'P6\n2 1\n255\n*/>*/>' > gray_image
@@ -39,45 +23,87 @@ The transmitter is at the center, north is up, and the nearest edge is 10000 km 
 skip zone          #be3237 red
 unreachable        #2a2f3e dark gray
 END
-"$PROGRAM" --lat 52.5 --lon 13.4 -f 100 --size 2x1 -o /dev/stdout > out 2> err
+skipmap --lat 52.5 --lon 13.4 -f 100 --size 2x1 -o /dev/stdout > out 2> err
 cmp out gray_image
 cmp err gray_text
-"$PROGRAM" --lat 52.5 --lon 13.4 -f 100 --size 2x1 -o /dev/stderr > out 2> err
+skipmap --lat 52.5 --lon 13.4 -f 100 --size 2x1 -o /dev/stderr > out 2> err
 cmp out gray_text
 cmp err gray_image
 
+# If the image goes to standard output, as a file or a pipe, the text mustn't follow it there.
+tiny='--lat 52 --lon 13 -f 14 --size 3x2'
+skipmap $tiny -o /dev/stdout > out 2> err
+expect_ppm out 3 2
+grep -q 'Skip distance' err
+skipmap $tiny -o /dev/stdout 2> err | cat > piped.ppm
+cmp out piped.ppm
+
+# Nor may it get there by way of standard error.
+for stream in /dev/stdout /dev/stderr; do
+  skipmap $tiny -o $stream > merged.ppm 2>&1
+  cmp merged.ppm piped.ppm
+  skipmap $tiny -o $stream 2>&1 | cat > merged.ppm
+  cmp merged.ppm piped.ppm
+done
+
+# If only standard error has the image, the text is printed as usual.
+skipmap $tiny -o /dev/stderr > out 2> err
+cmp err piped.ppm
+grep -q 'Skip distance' out
+
+# Thousands of receivers each get a block, which goes wherever the rest of the text does.
+receivers=$(for field in A B C D E F G H I J K L M N O P Q R; do
+  for square in $(seq -w 0 99); do echo "--to ${field}E$square --to J$field${square}xx"; done
+done)
+many="--lat 52 --lon 13 -f 14 --max-hops 12 --size 200 $receivers"
+skipmap $many -o many.ppm > text
+test "$(grep -c '^To ' text)" = 3600
+skipmap $many -o /dev/stdout > out 2> err
+cmp out many.ppm
+cmp err text
+skipmap $many -o /dev/stdout > merged.ppm 2>&1
+cmp merged.ppm many.ppm
+
+# The rest is about writes that fail. Descriptor 9 is a pipe that nobody has open for reading.
+[ -c /dev/full ] || { echo "there's no /dev/full" > "$SKIP_FILE"; exit 0; }
+mkfifo pipe
+exec 8<> pipe 9> pipe 8<&-
+
+small="$berlin --size 50 --to OM89"
+skipmap $small -o image > out
+
 # A map that can't be saved is reported, and has no text.
-expect_exit 1 '-o nowhere/map.ppm > out 2> err'
+expect_exit 1 "$small -o nowhere/map.ppm > out 2> err"
 test ! -s out
 grep -q nowhere err
 
 # Text that's lost on standard error is a failure, and the image is still whole.
 for lost in '2> /dev/full' '2>&-' '2>&9'; do
-  expect_exit 1 "-o /dev/stdout > map.ppm $lost"
+  expect_exit 1 "$small -o /dev/stdout > map.ppm $lost"
   cmp map.ppm image
 done
 
 # So is text that's cut short, here at 51,200 bytes.
 receivers=$(seq -f '--to %g,20' -48.6 0.1 48.5)
-berlin $receivers -o marked_image > long_text
-(ulimit -f 100; expect_exit 1 '$receivers -o /dev/stdout > out 2> err')
+skipmap $small $receivers -o marked_image > long_text
+(ulimit -f 100; expect_exit 1 '$small $receivers -o /dev/stdout > out 2> err')
 cmp out marked_image
 head -c 51200 long_text | cmp - err
 
 # A closed stream isn't the image, even if the image is thrown away.
-expect_exit 1 '-o /dev/stdout > /dev/null 2>&-'
-expect_exit 1 '-o /dev/stderr >&- 2> /dev/null'
+expect_exit 1 "$small -o /dev/stdout > /dev/null 2>&-"
+expect_exit 1 "$small -o /dev/stderr >&- 2> /dev/null"
 
 # The message about lost text doesn't follow an image on standard error.
-expect_exit 1 '-o /dev/stderr 2> map.ppm > /dev/full'
+expect_exit 1 "$small -o /dev/stderr 2> map.ppm > /dev/full"
 cmp map.ppm image
-berlin -o /dev/stderr 2>&1 > /dev/full | cmp - image
+skipmap $small -o /dev/stderr 2>&1 > /dev/full | cmp - image
 
 # If the save fails with nothing on standard error, it's explained. An old image there is spared.
-(ulimit -f 1; expect_exit 1 '-o map.ppm 2> map.ppm')
+(ulimit -f 1; expect_exit 1 "$small -o map.ppm 2> map.ppm")
 grep -q '^skipmap: "map.ppm": ' map.ppm
 cp image old.ppm
-(ulimit -f 20; expect_exit 1 '--size 100 -o old.ppm 2>> old.ppm')
+(ulimit -f 20; expect_exit 1 "$small --size 100 -o old.ppm 2>> old.ppm")
 size=$(wc -c < image)
 head -c $size old.ppm | cmp - image
 
@@ -96,7 +122,7 @@ for target in map.ppm /dev/stdout /dev/stderr; do
 
       # SIGPIPE ends a run whose image nobody is reading from standard output.
       if [ "$target $stdout" = '/dev/stdout >&9' ]; then expected=141; fi
-      expect_exit $expected "-o $target $stdout $stderr"
+      expect_exit $expected "$small -o $target $stdout $stderr"
 
       case "$target $stdout $stderr" in
         map.ppm*) cmp map.ppm image ;;
@@ -113,4 +139,6 @@ for target in map.ppm /dev/stdout /dev/stderr; do
 done
 
 # A bad option exits with 2, even if its message is lost.
-for lost in '2> /dev/full' '2>&-' '2>&9'; do expect_exit 2 "--max-hops 0 -o map.ppm $lost"; done
+for lost in '2> /dev/full' '2>&-' '2>&9'; do
+  expect_exit 2 "$small --max-hops 0 -o map.ppm $lost"
+done

@@ -1,15 +1,9 @@
 #!/bin/sh
-# Tests --min-takeoff with the built program, $PROGRAM. It runs in an empty folder.
-set -eu
-
-# Compares all that a run prints with standard input.
-expect_text() {
-  "$PROGRAM" "$@" -o map.ppm > out < /dev/null
-  diff - out
-}
+# Tests --min-takeoff.
+. "$(dirname "$0")/helpers.sh"
 
 # A count that's too low keeps its line, and the receiver takes another hop.
-expect_text --lat 52.5 --lon 13.4 -f 18.1 --grid \
+expect_text $berlin --grid \
   --min-takeoff 5 --to OM89 --to KO85 --to 51.5,-0.1 <<'END'
 Bearing  Skip distance
 N  000   1806 km
@@ -58,7 +52,7 @@ To 51.5,-0.1: 929 km on bearing 268, at pixel 362,400
 END
 
 # The exact angle is at least 1.72 degrees, though it's printed as 1.7.
-expect_text --lat 52.5 --lon 13.4 -f 18.1 --size 200 \
+expect_text $berlin --size 200 \
   --min-takeoff 1.72 --to OM89 <<'END'
 Bearing  Skip distance
 N  000   1806 km
@@ -89,7 +83,7 @@ To OM89: 7426 km on bearing 055, at pixel 160,57
 END
 
 # A minimum of 0 leaves nothing out.
-expect_text --lat 52.5 --lon 13.4 -f 18.1 --size 200 \
+expect_text $berlin --size 200 \
   --min-takeoff 0 --to OM89 <<'END'
 Bearing  Skip distance
 N  000   1806 km
@@ -201,17 +195,16 @@ To 0,9: 1001 km on bearing 090, at pixel 55,50
   2 hops: up to 9.05 MHz, takeoff 48.4 degrees, limited by hop 1
 END
 
-# With 0, the map is the one that run.sh pins, and the text is the same as without the option.
-berlin() { "$PROGRAM" --lat 52.5 --lon 13.4 -f 18.1 "$@"; }
-berlin --min-takeoff 0 -o zero.ppm > zero
-berlin -o plain.ppm > plain
-[ "$(cksum < zero.ppm)" = '2313645535 1920015' ] || { echo "0 has changed the map"; exit 1; }
+# With 0, the map and the text are the same as without the option. run.sh pins that map.
+skipmap $berlin --min-takeoff 0 -o zero.ppm > zero
+skipmap $berlin -o plain.ppm > plain
+cmp zero.ppm plain.ppm
 cmp zero plain
 
 # From one minimum to the next, some pixels change, and none comes to be heard or takes fewer hops.
 # A color's red byte tells its count, and 9 stands for not heard.
 counts() {
-  berlin --size 200 --min-takeoff "$1" -o map.ppm > out
+  skipmap $berlin --size 200 --min-takeoff "$1" -o map.ppm > out
   tail -c 120000 map.ppm | od -An -v -tu1 -w3 |
     awk '{ print ($1 == 250 ? 1 : $1 == 120 ? 2 : $1 == 40 ? 3 : $1 == 60 ? 4 : 9) }'
 }
@@ -220,12 +213,12 @@ counts 0 > lower
 for minimum in 1 5 10 20 90; do
   counts $minimum > higher
   paste lower higher | awk '$2 < $1 { gained++ } $2 > $1 { lost++ } END { exit gained || !lost }' ||
-    { echo "raising the minimum to $minimum gained a place, or lost none"; exit 1; }
+    fail "raising the minimum to $minimum gained a place, or lost none"
   mv higher lower
 done
 
 # The highest usable frequency leaves out a count that's too low, and is none if no count is left.
-expect_text --lat 52.5 --lon 13.4 -f 18.1 --size 200 \
+expect_text $berlin --size 200 \
   --min-takeoff 5 --to FN31pr <<'END'
 Bearing  Skip distance
 N  000   1806 km
@@ -255,7 +248,7 @@ To FN31pr: 6229 km on bearing 296, at pixel 44,72
   4 hops: up to 13.85 MHz, takeoff 17.3 degrees, limited by hop 2
 END
 
-expect_text --lat 52.5 --lon 13.4 -f 18.1 --size 200 \
+expect_text $berlin --size 200 \
   --min-takeoff 20 --to FN31pr <<'END'
 Bearing  Skip distance
 N  000   the signal never comes down
