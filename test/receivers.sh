@@ -3,28 +3,9 @@
 . "$(dirname "$0")/helpers.sh"
 
 # Heard, in the skip zone and unreachable, with a grid.
-expect_text $berlin --grid \
-  --to OM89 --to 51.5,-0.1 --to GN37 --to FN31pr --to -17,12 <<'END'
-Bearing  Skip distance
-N  000   1806 km
-NE 045   1203 km
-E  090   1113 km
-SE 135   1173 km
-S  180   1962 km
-SW 225   2130 km
-W  270   1968 km
-NW 315   1835 km
-
-The transmitter is at the center, north is up, and the nearest edge is 10000 km away.
-1 hop              #fad750 yellow
-2 hops             #78c864 green
-3 hops             #28a0a0 teal
-4 hops             #3c6ec8 blue
-skip zone          #be3237 red
-unreachable        #2a2f3e dark gray
-receiver           #ff6400 orange
-grid               #ffffff white
-The rings are 2000 km apart.
+expect_text $berlin --grid --to OM89 --to 51.5,-0.1 --to GN37 --to FN31pr --to -17,12 <<END
+$(berlin_table)
+$(legend receiver rings=2000)
 
 To OM89: 7426 km on bearing 055, at pixel 642,228
   Heard by 2 hops
@@ -68,25 +49,9 @@ To -17,12: 7729 km on bearing 181, at pixel 392,709
 END
 
 # At the highest usable frequency.
-expect_text --lat 52.5 --lon 13.4 -f 23.72 --size 200 --to OM89 <<'END'
-Bearing  Skip distance
-N  000   the signal never comes down
-NE 045   1905 km
-E  090   1579 km
-SE 135   1763 km
-S  180   the signal never comes down
-SW 225   2911 km
-W  270   the signal never comes down
-NW 315   3428 km
-
-The transmitter is at the center, north is up, and the nearest edge is 10000 km away.
-1 hop              #fad750 yellow
-2 hops             #78c864 green
-3 hops             #28a0a0 teal
-4 hops             #3c6ec8 blue
-skip zone          #be3237 red
-unreachable        #2a2f3e dark gray
-receiver           #ff6400 orange
+expect_text --lat 52.5 --lon 13.4 -f 23.72 --size 200 --to OM89 <<END
+$(table never 1905 1579 1763 never 2911 never 3428)
+$(legend receiver)
 
 To OM89: 7426 km on bearing 055, at pixel 160,57
   Heard by 3 hops
@@ -98,25 +63,9 @@ To OM89: 7426 km on bearing 055, at pixel 160,57
 END
 
 # At 0.01 MHz more.
-expect_text --lat 52.5 --lon 13.4 -f 23.73 --size 200 --to OM89 <<'END'
-Bearing  Skip distance
-N  000   the signal never comes down
-NE 045   1907 km
-E  090   1580 km
-SE 135   1764 km
-S  180   the signal never comes down
-SW 225   2914 km
-W  270   the signal never comes down
-NW 315   3431 km
-
-The transmitter is at the center, north is up, and the nearest edge is 10000 km away.
-1 hop              #fad750 yellow
-2 hops             #78c864 green
-3 hops             #28a0a0 teal
-4 hops             #3c6ec8 blue
-skip zone          #be3237 red
-unreachable        #2a2f3e dark gray
-receiver           #ff6400 orange
+expect_text --lat 52.5 --lon 13.4 -f 23.73 --size 200 --to OM89 <<END
+$(table never 1907 1580 1764 never 2914 never 3431)
+$(legend receiver)
 
 To OM89: 7426 km on bearing 055, at pixel 160,57
   Not heard: unreachable
@@ -129,24 +78,9 @@ END
 
 # A smooth layer's hops tie. One bearing rounds to north, and one receiver is off the map.
 expect_text --lat 0 --lon 0 -f 22 --lumpiness 0 --max-hops 3 --size 301x201 --range 5000 \
-  --to 0,27 --to 0,-9 --to 40,-0.2 --to -60,0 <<'END'
-Bearing  Skip distance
-N  000   2583 km
-NE 045   2583 km
-E  090   2583 km
-SE 135   2583 km
-S  180   2583 km
-SW 225   2583 km
-W  270   2583 km
-NW 315   2583 km
-
-The transmitter is at the center, north is up, and the nearest edge is 5000 km away.
-1 hop              #fad750 yellow
-2 hops             #78c864 green
-3 hops             #28a0a0 teal
-skip zone          #be3237 red
-unreachable        #2a2f3e dark gray
-receiver           #ff6400 orange
+  --to 0,27 --to 0,-9 --to 40,-0.2 --to -60,0 <<END
+$(table 2583)
+$(legend range=5000 hops=3 receiver)
 
 To 0,27: 3002 km on bearing 090, at pixel 210,100
   Heard by 1 hop
@@ -178,25 +112,10 @@ To -60,0: 6672 km on bearing 180, off the map
 END
 
 # The transmitter's own place, and its antipode.
-expect_text --lat 10 --lon 20 -f 4.35 --critical 4.35 --lumpiness 0 --max-hops 2 --size 100 --range 20016 \
-  --to 10,20 --to -10,-160 <<'END'
-Bearing  Skip distance
-N  000      0 km (no skip zone)
-NE 045      0 km (no skip zone)
-E  090      0 km (no skip zone)
-SE 135      0 km (no skip zone)
-S  180      0 km (no skip zone)
-SW 225      0 km (no skip zone)
-W  270      0 km (no skip zone)
-NW 315      0 km (no skip zone)
-
-The transmitter is at the center, north is up, and the nearest edge is 20016 km away.
-1 hop              #fad750 yellow
-2 hops             #78c864 green
-skip zone          #be3237 red
-unreachable        #2a2f3e dark gray
-receiver           #ff6400 orange
-past the antipode  #000000 black
+expect_text --lat 10 --lon 20 -f 4.35 --critical 4.35 --lumpiness 0 --max-hops 2 \
+  --size 100 --range 20016 --to 10,20 --to -10,-160 <<END
+$(table 0)
+$(legend range=20016 hops=2 receiver antipode)
 
 To 10,20: 0 km on bearing 000, at pixel 50,50
   Heard by 1 hop
@@ -213,27 +132,9 @@ END
 
 # Locators of six characters, across the date line.
 expect_text --lat -33.9 --lon 151.2 -f 14.2 --seed 7 --max-hops 6 --size 400x300 \
-  --to -36.85,174.76 --to bl11BH --to io91wm <<'END'
-Bearing  Skip distance
-N  000    841 km
-NE 045   1050 km
-E  090   1142 km
-SE 135   1187 km
-S  180   1076 km
-SW 225   1558 km
-W  270   1115 km
-NW 315    985 km
-
-The transmitter is at the center, north is up, and the nearest edge is 10000 km away.
-1 hop              #fad750 yellow
-2 hops             #78c864 green
-3 hops             #28a0a0 teal
-4 hops             #3c6ec8 blue
-5 hops             #875ac8 violet
-6 hops             #cd64be magenta
-skip zone          #be3237 red
-unreachable        #2a2f3e dark gray
-receiver           #ff6400 orange
+  --to -36.85,174.76 --to bl11BH --to io91wm <<END
+$(table 841 1050 1142 1187 1076 1558 1115 985)
+$(legend hops=6 receiver)
 
 To -36.85,174.76: 2156 km on bearing 105, at pixel 231,158
   Heard by 1 hop
@@ -268,25 +169,9 @@ END
 
 # On either side of the most that a patch returns, the table and a receiver under it agree.
 patch='--lat -63 --lon 82 --lumpiness 1 --seed 435 --size 100 --to -55.771273,93.818472'
-expect_text $patch -f 11.7398 <<'END'
-Bearing  Skip distance
-N  000    787 km
-NE 045   1042 km
-E  090    804 km
-SE 135    719 km
-S  180    775 km
-SW 225    698 km
-W  270    631 km
-NW 315    664 km
-
-The transmitter is at the center, north is up, and the nearest edge is 10000 km away.
-1 hop              #fad750 yellow
-2 hops             #78c864 green
-3 hops             #28a0a0 teal
-4 hops             #3c6ec8 blue
-skip zone          #be3237 red
-unreachable        #2a2f3e dark gray
-receiver           #ff6400 orange
+expect_text $patch -f 11.7398 <<END
+$(table 787 1042 804 719 775 698 631 664)
+$(legend receiver)
 
 To -55.771273,93.818472: 1043 km on bearing 045, at pixel 53,46
   Heard by 1 hop
@@ -297,25 +182,9 @@ To -55.771273,93.818472: 1043 km on bearing 045, at pixel 53,46
   4 hops: up to 4.13 MHz, takeoff 63.4 degrees, limited by hop 4
 END
 
-expect_text $patch -f 11.74 <<'END'
-Bearing  Skip distance
-N  000    787 km
-NE 045   the signal never comes down
-E  090    804 km
-SE 135    719 km
-S  180    775 km
-SW 225    698 km
-W  270    631 km
-NW 315    665 km
-
-The transmitter is at the center, north is up, and the nearest edge is 10000 km away.
-1 hop              #fad750 yellow
-2 hops             #78c864 green
-3 hops             #28a0a0 teal
-4 hops             #3c6ec8 blue
-skip zone          #be3237 red
-unreachable        #2a2f3e dark gray
-receiver           #ff6400 orange
+expect_text $patch -f 11.74 <<END
+$(table 787 never 804 719 775 698 631 665)
+$(legend receiver)
 
 To -55.771273,93.818472: 1043 km on bearing 045, at pixel 53,46
   Not heard: unreachable

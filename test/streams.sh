@@ -4,25 +4,7 @@
 
 # A run that can write everything has the image on one stream, and the text on the other.
 printf 'P6\n2 1\n255\n*/>*/>' > gray_image
-cat > gray_text <<'END'
-Bearing  Skip distance
-N  000   the signal never comes down
-NE 045   the signal never comes down
-E  090   the signal never comes down
-SE 135   the signal never comes down
-S  180   the signal never comes down
-SW 225   the signal never comes down
-W  270   the signal never comes down
-NW 315   the signal never comes down
-
-The transmitter is at the center, north is up, and the nearest edge is 10000 km away.
-1 hop              #fad750 yellow
-2 hops             #78c864 green
-3 hops             #28a0a0 teal
-4 hops             #3c6ec8 blue
-skip zone          #be3237 red
-unreachable        #2a2f3e dark gray
-END
+{ table never; legend; } > gray_text
 skipmap --lat 52.5 --lon 13.4 -f 100 --size 2x1 -o /dev/stdout > out 2> err
 cmp out gray_image
 cmp err gray_text

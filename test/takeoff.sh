@@ -3,28 +3,9 @@
 . "$(dirname "$0")/helpers.sh"
 
 # A count that's too low keeps its line, and the receiver takes another hop.
-expect_text $berlin --grid \
-  --min-takeoff 5 --to OM89 --to KO85 --to 51.5,-0.1 <<'END'
-Bearing  Skip distance
-N  000   1806 km
-NE 045   1203 km
-E  090   1113 km
-SE 135   1173 km
-S  180   1962 km
-SW 225   2130 km
-W  270   1968 km
-NW 315   1835 km
-
-The transmitter is at the center, north is up, and the nearest edge is 10000 km away.
-1 hop              #fad750 yellow
-2 hops             #78c864 green
-3 hops             #28a0a0 teal
-4 hops             #3c6ec8 blue
-skip zone          #be3237 red
-unreachable        #2a2f3e dark gray
-receiver           #ff6400 orange
-grid               #ffffff white
-The rings are 2000 km apart.
+expect_text $berlin --grid --min-takeoff 5 --to OM89 --to KO85 --to 51.5,-0.1 <<END
+$(berlin_table)
+$(legend receiver rings=2000)
 
 To OM89: 7426 km on bearing 055, at pixel 642,228
   Heard by 3 hops
@@ -52,26 +33,9 @@ To 51.5,-0.1: 929 km on bearing 268, at pixel 362,400
 END
 
 # The exact angle is at least 1.72 degrees, though it's printed as 1.7.
-expect_text $berlin --size 200 \
-  --min-takeoff 1.72 --to OM89 <<'END'
-Bearing  Skip distance
-N  000   1806 km
-NE 045   1203 km
-E  090   1113 km
-SE 135   1173 km
-S  180   1962 km
-SW 225   2130 km
-W  270   1968 km
-NW 315   1835 km
-
-The transmitter is at the center, north is up, and the nearest edge is 10000 km away.
-1 hop              #fad750 yellow
-2 hops             #78c864 green
-3 hops             #28a0a0 teal
-4 hops             #3c6ec8 blue
-skip zone          #be3237 red
-unreachable        #2a2f3e dark gray
-receiver           #ff6400 orange
+expect_text $berlin --size 200 --min-takeoff 1.72 --to OM89 <<END
+$(berlin_table)
+$(legend receiver)
 
 To OM89: 7426 km on bearing 055, at pixel 160,57
   Heard by 2 hops
@@ -83,26 +47,9 @@ To OM89: 7426 km on bearing 055, at pixel 160,57
 END
 
 # A minimum of 0 leaves nothing out.
-expect_text $berlin --size 200 \
-  --min-takeoff 0 --to OM89 <<'END'
-Bearing  Skip distance
-N  000   1806 km
-NE 045   1203 km
-E  090   1113 km
-SE 135   1173 km
-S  180   1962 km
-SW 225   2130 km
-W  270   1968 km
-NW 315   1835 km
-
-The transmitter is at the center, north is up, and the nearest edge is 10000 km away.
-1 hop              #fad750 yellow
-2 hops             #78c864 green
-3 hops             #28a0a0 teal
-4 hops             #3c6ec8 blue
-skip zone          #be3237 red
-unreachable        #2a2f3e dark gray
-receiver           #ff6400 orange
+expect_text $berlin --size 200 --min-takeoff 0 --to OM89 <<END
+$(berlin_table)
+$(legend receiver)
 
 To OM89: 7426 km on bearing 055, at pixel 160,57
   Heard by 2 hops
@@ -114,46 +61,16 @@ To OM89: 7426 km on bearing 055, at pixel 160,57
 END
 
 # Some bearings lose their only landings.
-expect_text --lat 52.5 --lon 13.4 -f 22 --size 200 \
-  --min-takeoff 8 <<'END'
-Bearing  Skip distance
-N  000   the signal never comes down
-NE 045   1635 km
-E  090   1427 km
-SE 135   1551 km
-S  180   the signal never comes down
-SW 225   the signal never comes down
-W  270   the signal never comes down
-NW 315   the signal never comes down
-
-The transmitter is at the center, north is up, and the nearest edge is 10000 km away.
-1 hop              #fad750 yellow
-2 hops             #78c864 green
-3 hops             #28a0a0 teal
-4 hops             #3c6ec8 blue
-skip zone          #be3237 red
-unreachable        #2a2f3e dark gray
+expect_text --lat 52.5 --lon 13.4 -f 22 --size 200 --min-takeoff 8 <<END
+$(table never 1635 1427 1551 never never never never)
+$(legend)
 END
 
 # A ray at 6.9 degrees is the steepest that comes down, so this minimum leaves the skip distance.
 expect_text --lat 0 --lon 0 -f 22 --lumpiness 0 --max-hops 2 --size 100 \
-  --min-takeoff 6 --to 0,9 --to 0,24 <<'END'
-Bearing  Skip distance
-N  000   2583 km
-NE 045   2583 km
-E  090   2583 km
-SE 135   2583 km
-S  180   2583 km
-SW 225   2583 km
-W  270   2583 km
-NW 315   2583 km
-
-The transmitter is at the center, north is up, and the nearest edge is 10000 km away.
-1 hop              #fad750 yellow
-2 hops             #78c864 green
-skip zone          #be3237 red
-unreachable        #2a2f3e dark gray
-receiver           #ff6400 orange
+  --min-takeoff 6 --to 0,9 --to 0,24 <<END
+$(table 2583)
+$(legend hops=2 receiver)
 
 To 0,9: 1001 km on bearing 090, at pixel 55,50
   Not heard: skip zone
@@ -170,23 +87,9 @@ END
 
 # This one leaves nothing, so there's no skip zone either.
 expect_text --lat 0 --lon 0 -f 22 --lumpiness 0 --max-hops 2 --size 100 \
-  --min-takeoff 7.5 --to 0,9 <<'END'
-Bearing  Skip distance
-N  000   the signal never comes down
-NE 045   the signal never comes down
-E  090   the signal never comes down
-SE 135   the signal never comes down
-S  180   the signal never comes down
-SW 225   the signal never comes down
-W  270   the signal never comes down
-NW 315   the signal never comes down
-
-The transmitter is at the center, north is up, and the nearest edge is 10000 km away.
-1 hop              #fad750 yellow
-2 hops             #78c864 green
-skip zone          #be3237 red
-unreachable        #2a2f3e dark gray
-receiver           #ff6400 orange
+  --min-takeoff 7.5 --to 0,9 <<END
+$(table never)
+$(legend hops=2 receiver)
 
 To 0,9: 1001 km on bearing 090, at pixel 55,50
   Not heard: unreachable
@@ -218,26 +121,9 @@ for minimum in 1 5 10 20 90; do
 done
 
 # The highest usable frequency leaves out a count that's too low, and is none if no count is left.
-expect_text $berlin --size 200 \
-  --min-takeoff 5 --to FN31pr <<'END'
-Bearing  Skip distance
-N  000   1806 km
-NE 045   1203 km
-E  090   1113 km
-SE 135   1173 km
-S  180   1962 km
-SW 225   2130 km
-W  270   1968 km
-NW 315   1835 km
-
-The transmitter is at the center, north is up, and the nearest edge is 10000 km away.
-1 hop              #fad750 yellow
-2 hops             #78c864 green
-3 hops             #28a0a0 teal
-4 hops             #3c6ec8 blue
-skip zone          #be3237 red
-unreachable        #2a2f3e dark gray
-receiver           #ff6400 orange
+expect_text $berlin --size 200 --min-takeoff 5 --to FN31pr <<END
+$(berlin_table)
+$(legend receiver)
 
 To FN31pr: 6229 km on bearing 296, at pixel 44,72
   Not heard: unreachable
@@ -248,26 +134,9 @@ To FN31pr: 6229 km on bearing 296, at pixel 44,72
   4 hops: up to 13.85 MHz, takeoff 17.3 degrees, limited by hop 2
 END
 
-expect_text $berlin --size 200 \
-  --min-takeoff 20 --to FN31pr <<'END'
-Bearing  Skip distance
-N  000   the signal never comes down
-NE 045   1203 km
-E  090   1113 km
-SE 135   1173 km
-S  180   the signal never comes down
-SW 225   the signal never comes down
-W  270   the signal never comes down
-NW 315   the signal never comes down
-
-The transmitter is at the center, north is up, and the nearest edge is 10000 km away.
-1 hop              #fad750 yellow
-2 hops             #78c864 green
-3 hops             #28a0a0 teal
-4 hops             #3c6ec8 blue
-skip zone          #be3237 red
-unreachable        #2a2f3e dark gray
-receiver           #ff6400 orange
+expect_text $berlin --size 200 --min-takeoff 20 --to FN31pr <<END
+$(table never 1203 1113 1173 never never never never)
+$(legend receiver)
 
 To FN31pr: 6229 km on bearing 296, at pixel 44,72
   Not heard: unreachable
