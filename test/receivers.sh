@@ -167,6 +167,76 @@ To io91wm: 16995 km on bearing 319, off the map
   6 hops: up to 15.50 MHz, takeoff 4.7 degrees, limited by hop 2
 END
 
+# A path that carries less than 0.01 MHz.
+expect_text --lat 0 --lon 0 --lumpiness 0 --max-hops 2 --size 100 -f 14 \
+  --critical 0.001 --to 0,9 <<END
+$(table never)
+$(legend hops=2 receiver)
+
+To 0,9: 1001 km on bearing 090, at pixel 55,50
+  Not heard: unreachable
+  Highest usable frequency: 0.00 MHz
+  1 hop: up to 0.00 MHz, takeoff 28.1 degrees, limited by hop 1
+  2 hops: up to 0.00 MHz, takeoff 48.4 degrees, limited by hop 1
+END
+expect_map '3685209218 30015'
+
+# From the south pole under a low layer, with every count and every line of the legend.
+expect_text --lat -90 --lon 30 -f 9 --critical 3.5 --layer-height 110 --seed 3 --max-hops 12 \
+  --size 120x80 --range 20016 --grid --to JO62 <<END
+$(table 442 455 449 447 433 417 412 422)
+$(legend range=20016 hops=12 receiver antipode rings=5000)
+
+To JO62: 15845 km on bearing 343, at pixel 50,9
+  Heard by 8 hops
+  Highest usable frequency: 14.35 MHz
+  1 hop: too long
+  2 hops: too long
+  3 hops: too long
+  4 hops: too long
+  5 hops: too long
+  6 hops: too long
+  7 hops: too long
+  8 hops: up to 14.16 MHz, takeoff 1.1 degrees, limited by hop 6
+  9 hops: up to 14.35 MHz, takeoff 2.4 degrees, limited by hop 7
+  10 hops: up to 12.58 MHz, takeoff 3.5 degrees, limited by hop 7
+  11 hops: up to 13.26 MHz, takeoff 4.6 degrees, limited by hop 8
+  12 hops: up to 11.83 MHz, takeoff 5.6 degrees, limited by hop 9
+END
+expect_map '1409331048 28814'
+
+# A receiver that's given twice, and one that's past the range but still on a tall map.
+expect_text --lat 52.5 --lon 13.4 -f 10.1 --size 90x150 --range 2400 --grid \
+  --to jn58 --to 30,13.4 --to jn58 <<END
+$(table 517 484 486 517 600 722 703 597)
+$(legend range=2400 receiver rings=500)
+
+To jn58: 476 km on bearing 202, at pixel 41,83
+  Not heard: skip zone
+  Highest usable frequency: 8.82 MHz
+  1 hop: up to 8.82 MHz, takeoff 49.5 degrees, limited by hop 1
+  2 hops: up to 7.36 MHz, takeoff 67.0 degrees, limited by hop 2
+  3 hops: up to 7.04 MHz, takeoff 74.2 degrees, limited by hop 3
+  4 hops: up to 6.92 MHz, takeoff 78.0 degrees, limited by hop 4
+
+To 30,13.4: 2502 km on bearing 180, at pixel 45,121
+  Heard by 1 hop
+  Highest usable frequency: 18.30 MHz
+  1 hop: up to 18.30 MHz, takeoff 8.2 degrees, limited by hop 1
+  2 hops: up to 13.09 MHz, takeoff 22.9 degrees, limited by hop 2
+  3 hops: up to 9.81 MHz, takeoff 33.3 degrees, limited by hop 2
+  4 hops: up to 7.88 MHz, takeoff 41.5 degrees, limited by hop 3
+
+To jn58: 476 km on bearing 202, at pixel 41,83
+  Not heard: skip zone
+  Highest usable frequency: 8.82 MHz
+  1 hop: up to 8.82 MHz, takeoff 49.5 degrees, limited by hop 1
+  2 hops: up to 7.36 MHz, takeoff 67.0 degrees, limited by hop 2
+  3 hops: up to 7.04 MHz, takeoff 74.2 degrees, limited by hop 3
+  4 hops: up to 6.92 MHz, takeoff 78.0 degrees, limited by hop 4
+END
+expect_map '45253249 40514'
+
 # On either side of the most that a patch returns, the table and a receiver under it agree.
 patch='--lat -63 --lon 82 --lumpiness 1 --seed 435 --size 100 --to -55.771273,93.818472'
 expect_text $patch -f 11.7398 <<END

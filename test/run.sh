@@ -18,6 +18,13 @@ skipmap $berlin -o map.ppm > out
 expect_ppm map.ppm 800 800
 expect_map '2313645535 1920015'
 
+# Eastward, the signal only lands in the last kilometer before the horizon.
+expect_text --lat 52.5 --lon 13.4 -f 25.8 --seed 96 --size 100 <<END
+$(table 3331 never 3758 2915 2163 3246 never never)
+$(legend)
+END
+expect_map '3990186086 30015'
+
 # A poster of the whole earth, and the widest and tallest maps.
 skipmap $site -f 21.2 --max-hops 12 --range 20016 --size 3000x2000 -o poster.ppm > out
 expect_ppm poster.ppm 3000 2000
@@ -31,3 +38,8 @@ for options in '-f nan' '-f 14 --size 5x0'; do
   expect_exit 2 "$site $options -o map.ppm > out 2> err"
   test ! -e map.ppm
 done
+
+expect_exit 2 "$berlin --max-hops 13 -o map.ppm > out 2> err"
+test ! -e map.ppm
+test ! -s out
+grep -q -e --max-hops err

@@ -98,6 +98,39 @@ To 0,9: 1001 km on bearing 090, at pixel 55,50
   2 hops: up to 9.05 MHz, takeoff 48.4 degrees, limited by hop 1
 END
 
+# Just under that ray's 6.9411 degrees, the landing is under a kilometer wide. Just over, it's gone.
+expect_text --lat 0 --lon 0 --lumpiness 0 --max-hops 2 --size 100 -f 22 --min-takeoff 6.94 <<END
+$(table 2583)
+$(legend hops=2)
+END
+expect_map '660192556 30015'
+
+expect_text --lat 0 --lon 0 --lumpiness 0 --max-hops 2 --size 100 -f 22 --min-takeoff 6.945 <<END
+$(table never)
+$(legend hops=2)
+END
+expect_map '3240882293 30015'
+
+# An antenna that only sends straight up is heard at its own place, and nowhere else.
+expect_text --lat 0 --lon 0 --lumpiness 0 --max-hops 2 --size 100 -f 7 \
+  --min-takeoff 90 --to 0,0 --to 0,1 <<END
+$(table 0)
+$(legend hops=2 receiver)
+
+To 0,0: 0 km on bearing 000, at pixel 50,50
+  Heard by 1 hop
+  Highest usable frequency: 7.00 MHz
+  1 hop: up to 7.00 MHz, takeoff 90.0 degrees, limited by hop 1
+  2 hops: up to 7.00 MHz, takeoff 90.0 degrees, limited by hop 1
+
+To 0,1: 111 km on bearing 090, at pixel 50,50
+  Not heard: unreachable
+  Highest usable frequency: none
+  1 hop: up to 7.11 MHz, takeoff 79.0 degrees, limited by hop 1 (too low)
+  2 hops: up to 7.02 MHz, takeoff 84.5 degrees, limited by hop 1 (too low)
+END
+expect_map '1881604105 30015'
+
 # With 0, the map and the text are the same as without the option. run.sh pins that map.
 skipmap $berlin --min-takeoff 0 -o zero.ppm > zero
 skipmap $berlin -o plain.ppm > plain
