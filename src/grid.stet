@@ -1,8 +1,8 @@
 // Range rings and bearing lines, for reading distances off the map.
-import ./coverage { Range, View }
 import ./earth
 import ./palette
 import ./ppm { Image }
+import ./view { Range, View }
 
 // A round distance.
 pub table ring_spacing_km(range_km: Range) -> Int {

@@ -1,7 +1,7 @@
 // The skipmap command. This is the only module that reads or writes anything.
 import cli
 import io
-import ./coverage { Range, View }
+import ./coverage
 import ./earth { Latitude, Longitude, Site }
 import ./grid
 import ./hop { MinTakeoff }
@@ -12,6 +12,7 @@ import ./ppm { Color, Side }
 import ./receiver { Receiver }
 import ./report
 import ./signal { Hops, Signal }
+import ./view { Range, View }
 
 // A map's size in pixels, written as 800x600, or as 800 for a square.
 data MapSize { width: Side, height: Side }

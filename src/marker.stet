@@ -1,9 +1,9 @@
 // Hollow squares that show where the receivers are.
-import ./coverage { Pixel, View }
 import ./earth { Site }
 import ./palette
 import ./ppm { Image }
 import ./receiver { Receiver }
+import ./view { Pixel, View }
 
 // A square is eleven pixels wide and two thick.
 const outer = 5

@@ -1,4 +1,5 @@
 import ./palette
+import ./view { Range, View }
 
 fn berlin() -> Site { Site(52.5, 13.4) }
 
@@ -37,10 +38,10 @@ test "a spot at a pixel's center has that pixel's hop count" (
   max_hops: Hops,
   width: SmallSide,
   height: SmallSide,
-  range_km: coverage.Range,
+  range_km: Range,
 ) {
   signal = Signal { frequency_mhz: 14.0, layer: Layer(7.0, 300.0, 0.6, seed) }
-  view = coverage.View { width, height, range_km }
+  view = View { width, height, range_km }
   for i, color in coverage.draw(signal, berlin(), max_hops, view).pixels {
     place = view.center_of(i % width, i / width)
     if place.distance_km > earth.antipode_km { continue }

@@ -1,6 +1,5 @@
 // The text that's printed beside the map.
 import codec
-import ./coverage { View }
 import ./dial
 import ./earth { Polar, Site }
 import ./grid
@@ -9,6 +8,7 @@ import ./palette { Zone }
 import ./receiver { Receiver }
 import ./reception { Reception }
 import ./signal { Hops, Limit, Signal }
+import ./view { View }
 
 table Compass | label: Str | bearing: Int {
   north       | "N"        | 0
