@@ -1,42 +1,33 @@
 // The map of where a signal is heard.
 import math { tau }
 import parallel
-import ./earth { Polar, Site }
+import ./earth { Polar }
 import ./palette { Zone }
 import ./ppm { Image }
+import ./setup { Setup }
 import ./signal { Hops, Signal }
 import ./view { View }
 
 // The rules for one place, with nothing worked out ahead. The skip zone is traced on `count` evenly
 // spaced bearings.
-pub spec fn zone_by_the_rules(
-  signal: Signal,
-  transmitter: Site,
-  max_hops: Hops,
-  count: BearingCount,
-  place: Polar,
-) -> Zone {
+pub spec fn zone_by_the_rules(setup: Setup, count: BearingCount, place: Polar) -> Zone {
   if place.distance_km > earth.antipode_km { return :off_globe }
-  route = transmitter.route(place.bearing)
-  if signal.fewest_hops(route, place.distance_km, max_hops) is some(hops) { return :reached(hops) }
+  route = setup.transmitter.route(place.bearing)
+  fewest = setup.signal.fewest_hops(route, place.distance_km, setup.max_hops)
+  if fewest is some(hops) { return :reached(hops) }
 
   position = place.bearing * F64(count) / 360.0
-  is_skipped = is_skipped_on(signal, transmitter, count, position.floor(), place.distance_km)
-    or is_skipped_on(signal, transmitter, count, position.ceil(), place.distance_km)
+  is_skipped = is_skipped_on(setup, count, position.floor(), place.distance_km)
+    or is_skipped_on(setup, count, position.ceil(), place.distance_km)
   if is_skipped { :skip } else { :unreachable }
 }
 
 // Whether a distance is short of the first landing, on the bearing that's `steps` from north.
-spec fn is_skipped_on(
-  signal: Signal,
-  transmitter: Site,
-  count: BearingCount,
-  steps: F64,
-  distance_km: F64,
-) -> Bool {
+spec fn is_skipped_on(setup: Setup, count: BearingCount, steps: F64, distance_km: F64) -> Bool {
   steps.to_int() is some(index)
-    and signal.skip_km(transmitter.route(360.0 * F64(index.floor_mod(count)) / F64(count)))
-      is some(km)
+    and setup.signal.skip_km(
+      setup.transmitter.route(360.0 * F64(index.floor_mod(count)) / F64(count))
+    ) is some(km)
     and distance_km < F64(km)
 }
 
@@ -56,22 +47,17 @@ pub fn bearing_count(signal: Signal, view: View) -> BearingCount {
 // take thousands of times as long as finding its hops.
 type Outline { skips_km: List<Int?> } where skips_km.size > 0
 
-spec fn Outline.is_traced(self, signal: Signal, transmitter: Site, count: BearingCount) -> Bool {
+spec fn Outline.is_traced(self, setup: Setup, count: BearingCount) -> Bool {
   @skips_km.size == count and every i, skip_km in @skips_km {
-    skip_km == signal.skip_km(transmitter.route(360.0 * F64(i) / F64(count)))
+    skip_km == setup.signal.skip_km(setup.transmitter.route(360.0 * F64(i) / F64(count)))
   }
 }
 
-fn Outline.new(signal: Signal, transmitter: Site, view: View) -> Outline {
-  claim result.is_traced(signal, transmitter, bearing_count(signal, view))
+fn Outline.new(setup: Setup, view: View) -> Outline {
+  claim result.is_traced(setup, bearing_count(setup.signal, view))
 
-  count = bearing_count(signal, view)
-  Outline {
-    skips_km: parallel.filled_by(
-      count,
-      i => signal.skip_km(transmitter.route(360.0 * F64(i) / F64(count))),
-    ),
-  }
+  count = bearing_count(setup.signal, view)
+  Outline { skips_km: parallel.filled_by(count, i => setup.skip_km(360.0 * F64(i) / F64(count))) }
 }
 
 // Between two bearings, either one will do, so that no sliver is left beside the first landing.
@@ -83,51 +69,47 @@ fn Outline.contains(self, place: Polar) -> Bool {
   })
 }
 
-data Survey { signal: Signal, transmitter: Site, max_hops: Hops, outline: Outline }
-
-fn Survey.zone_at(self, place: Polar) -> Zone {
-  spec fewest = @signal.fewest_hops(@transmitter.route(place.bearing), place.distance_km, @max_hops)
-  claim if result is :reached(hops) { hops <= @max_hops and fewest == hops }
+fn zone_at(setup: Setup, outline: Outline, place: Polar) -> Zone {
+  spec route = setup.transmitter.route(place.bearing)
+  spec fewest = setup.signal.fewest_hops(route, place.distance_km, setup.max_hops)
+  claim if result is :reached(hops) { hops <= setup.max_hops and fewest == hops }
   claim if result is :skip | :unreachable { fewest is none }
   claim result is not :grid | :receiver
   claim (result is :off_globe) == (place.distance_km > earth.antipode_km)
   claim every count: BearingCount {
-    if @outline.is_traced(@signal, @transmitter, count) {
-      result == zone_by_the_rules(@signal, @transmitter, @max_hops, count, place)
-    }
+    if outline.is_traced(setup, count) { result == zone_by_the_rules(setup, count, place) }
   }
 
   if place.distance_km > earth.antipode_km { return :off_globe }
-  route = @transmitter.route(place.bearing)
-  match @signal.fewest_hops(route, place.distance_km, @max_hops) {
+  match setup.fewest_hops(place) {
     some(hops) => :reached(hops)
-    none => if @outline.contains(place) { :skip } else { :unreachable }
+    none => if outline.contains(place) { :skip } else { :unreachable }
   }
 }
 
-pub fn draw(signal: Signal, transmitter: Site, max_hops: Hops, view: View) -> Image {
+pub fn draw(setup: Setup, view: View) -> Image {
   claim result.width == view.width and result.height == view.height
 
   // Each pixel shows what happens at its own center.
   claim every i, color in result.pixels {
     place = view.center_of(i % view.width, i / view.width)
-    zone = zone_by_the_rules(signal, transmitter, max_hops, bearing_count(signal, view), place)
+    zone = zone_by_the_rules(setup, bearing_count(setup.signal, view), place)
     color == palette.swatch(zone).color
   }
 
   // No pixel has the color of a count that the user didn't allow.
   claim every color in result.pixels {
     every hops: Hops {
-      if color == palette.swatch(:reached(hops)).color { hops <= max_hops }
+      if color == palette.swatch(:reached(hops)).color { hops <= setup.max_hops }
     }
   }
 
   // The marker's color is kept for markers.
   claim every color in result.pixels { color != palette.swatch(:receiver).color }
 
-  survey = Survey { signal, transmitter, max_hops, outline: Outline(signal, transmitter, view) }
+  outline = Outline(setup, view)
   pixels = parallel.filled_by(view.width * view.height, i => {
-    palette.swatch(survey.zone_at(view.center_of(i % view.width, i / view.width))).color
+    palette.swatch(zone_at(setup, outline, view.center_of(i % view.width, i / view.width))).color
   })
 
   Image { width: view.width, height: view.height, pixels }

@@ -1,3 +1,4 @@
+import ./earth { Site }
 import ./layer { Layer }
 import ./ppm { Color }
 import ./view { Range }
@@ -8,11 +9,15 @@ fn signal_at(frequency_mhz: F64, lumpiness: layer.Lumpiness = 0.0, seed: u64 = 0
 
 fn berlin() -> Site { Site(52.5, 13.4) }
 
+fn from_berlin(signal: Signal, max_hops: Hops) -> Setup {
+  Setup { signal, transmitter: berlin(), max_hops }
+}
+
 fn color_of(zone: Zone) -> Color { palette.swatch(zone).color }
 
 // Draws one row of pixels that are 1,000 km apart, and spells it from the transmitter eastward.
 fn eastward_strip(signal: Signal, max_hops: Hops) -> Text {
-  image = draw(signal, berlin(), max_hops, View { width: 45, height: 1, range_km: 500 })
+  image = draw(from_berlin(signal, max_hops), View { width: 45, height: 1, range_km: 500 })
   var marks: Map<Color, Text> = Map.of_pairs([
     (color_of(:skip), "s"),
     (color_of(:unreachable), "."),
@@ -37,7 +42,7 @@ test "a signal that never comes down has no skip zone" {
 
 test "on the eight bearings, the map agrees with the skip distance and the hop count" {
   signal = signal_at(each(7.0, 14.0, 24.0), 0.8, u64(each(1, 2)))
-  image = draw(signal, berlin(), 2, View { width: 51, height: 41, range_km: 4100 })
+  image = draw(from_berlin(signal, 2), View { width: 51, height: 41, range_km: 4100 })
   steps = [(0, -1), (1, -1), (1, 0), (1, 1), (0, 1), (-1, 1), (-1, 0), (-1, -1)]
   for point, (right, down) in steps {
     route = berlin().route(45.0 * F64(point))
@@ -59,14 +64,14 @@ test "on the eight bearings, the map agrees with the skip distance and the hop c
 
 test "the skip zone meets the first landing with no unreachable specks" {
   view = View { width: 80, height: 80, range_km: 1800 }
-  image = draw(signal_at(12.0, 0.4, u64(each(1..4))), berlin(), 1, view)
+  image = draw(from_berlin(signal_at(12.0, 0.4, u64(each(1..4))), 1), view)
   expect Set.of(image.pixels) == Set.of([color_of(:skip), color_of(:reached(1))])
 }
 
 test "the skip zone ends at the skip distance, even if the signal lands only just past it" {
-  signal = signal_at(23.6075)  // By the textbook, this lands from 3,814.6 to 3,835.8 km.
-  outline = Outline(signal, berlin(), View { width: 1, height: 1, range_km: 10_000 })
-  survey = Survey { signal, transmitter: berlin(), max_hops: 1, outline }
+  // By the textbook, this lands from 3,814.6 to 3,835.8 km.
+  setup = from_berlin(signal_at(23.6075), 1)
+  outline = Outline(setup, View { width: 1, height: 1, range_km: 10_000 })
   (distance_km, zone) = each(
     (0.0, Zone.skip),
     (3814.5, Zone.skip),
@@ -74,7 +79,7 @@ test "the skip zone ends at the skip distance, even if the signal lands only jus
     (3835.0, Zone.reached(1)),
     (3836.0, Zone.unreachable),
   )
-  expect survey.zone_at(Polar { bearing: each(0.0, -100.0), distance_km }) == zone
+  expect zone_at(setup, outline, Polar { bearing: each(0.0, -100.0), distance_km }) == zone
 }
 
 test "a traced bearing has its own skip distance, and one between two has the longer" {
@@ -116,11 +121,12 @@ test "any numbers that the command accepts make a map" (
   range_km: Range,
 ) {
   signal = Signal { frequency_mhz, layer: Layer(critical_mhz, height_km, lumpiness, 1) }
-  image = draw(signal, Site(latitude, 180.0), 12, View { width, height, range_km })
+  setup = Setup { signal, transmitter: Site(latitude, 180.0), max_hops: 12 }
+  image = draw(setup, View { width, height, range_km })
   expect image.pixels.size == width * height
 }
 
 test "a huge map traces no more than one bearing for each kilometer around the longest hop" {
   view = View { width: 1_000_000, height: 1_000_000, range_km: 10_000 }
-  expect Outline(signal_at(5.0), berlin(), view).skips_km.size == 24_104
+  expect Outline(from_berlin(signal_at(5.0), 1), view).skips_km.size == 24_104
 }

@@ -11,6 +11,7 @@ import ./palette
 import ./ppm { Color, Side }
 import ./receiver { Receiver }
 import ./report
+import ./setup { Setup }
 import ./signal { Hops, Signal }
 import ./view { Range, View }
 
@@ -67,20 +68,14 @@ Options is cli.Cli {
 // The only map and text that are passed on to be saved and printed are the ones asked for.
 claim before deliver(out, image, text) {
   any cli.read<Options>(_, _, _, _, _) returned options {
-    skips = report.skip_table(options.asked_signal(), options.asked_site())
+    skips = report.skip_table(options.asked_setup())
     legend = report.legend(
       options.asked_view(),
       options.max_hops,
       has_grid: options.grid,
       has_receivers: not options.receivers.is_empty(),
     )
-    blocks = report.receiver_blocks(
-      options.asked_signal(),
-      options.asked_site(),
-      options.max_hops,
-      options.asked_view(),
-      options.receivers,
-    )
+    blocks = report.receiver_blocks(options.asked_setup(), options.asked_view(), options.receivers)
     out == options.out.path()
       and options.is_asked_map(image)
       and text == "{skips}\n{legend}{blocks}"
@@ -112,6 +107,10 @@ spec fn Options.asked_signal(self) -> Signal {
 
 spec fn Options.asked_site(self) -> Site { Site(@latitude, @longitude) }
 
+spec fn Options.asked_setup(self) -> Setup {
+  Setup { signal: @asked_signal(), transmitter: @asked_site(), max_hops: @max_hops }
+}
+
 spec fn Options.asked_view(self) -> View {
   View { width: @size.width, height: @size.height, range_km: @range }
 }
@@ -123,7 +122,7 @@ spec fn Options.asked_color(self, column: Int, row: Int) -> Color {
   if @grid and grid.is_on_grid(view, column, row) { return palette.swatch(:grid).color }
   count = coverage.bearing_count(@asked_signal(), view)
   place = view.center_of(column, row)
-  zone = coverage.zone_by_the_rules(@asked_signal(), @asked_site(), @max_hops, count, place)
+  zone = coverage.zone_by_the_rules(@asked_setup(), count, place)
   palette.swatch(zone).color
 }
 
@@ -139,15 +138,13 @@ spec fn Options.is_asked_map(self, file: [u8]) -> Bool {
 }
 
 // Draws the map with its grid and markers, and returns the bytes to save.
-fn Options.map_file(self, signal: Signal, transmitter: Site, view: View) -> List<u8> {
-  proved require identical(signal, @asked_signal())
-    and identical(transmitter, @asked_site())
-    and view == @asked_view()
+fn Options.map_file(self, setup: Setup, view: View) -> List<u8> {
+  proved require identical(setup, @asked_setup()) and view == @asked_view()
   claim @is_asked_map(result)
 
-  var image = coverage.draw(signal, transmitter, @max_hops, view)
+  var image = coverage.draw(setup, view)
   if @grid { grid.overlay(edit image, view) }
-  marker.overlay(edit image, marker.centers(transmitter, view, @receivers))
+  marker.overlay(edit image, marker.centers(setup.transmitter, view, @receivers))
   prove every i, color in image.pixels { color == @asked_color(i % view.width, i / view.width) }
   image.encode()
 }
@@ -226,23 +223,24 @@ fn main() -> u8 {
   claim if result == 0 { deliver returned _ }
 
   options = cli.read<Options>("skipmap") catch e { return cli.report(e) }
-  transmitter = Site(options.latitude, options.longitude)
   signal = Signal {
     frequency_mhz: options.frequency,
     layer: Layer(options.critical, options.layer_height, options.lumpiness, options.seed),
     min_takeoff: options.min_takeoff,
   }
 
+  transmitter = Site(options.latitude, options.longitude)
+  setup = Setup { signal, transmitter, max_hops: options.max_hops }
   view = View { width: options.size.width, height: options.size.height, range_km: options.range }
-  image = options.map_file(signal, transmitter, view)
+  image = options.map_file(setup, view)
   legend = report.legend(
     view,
     options.max_hops,
     has_grid: options.grid,
     has_receivers: not options.receivers.is_empty(),
   )
-  blocks = report.receiver_blocks(signal, transmitter, options.max_hops, view, options.receivers)
-  text = "{report.skip_table(signal, transmitter)}\n{legend}{blocks}"
+  blocks = report.receiver_blocks(setup, view, options.receivers)
+  text = "{report.skip_table(setup)}\n{legend}{blocks}"
   deliver(options.out.path(), image, text) catch e {
     return match e {
       io.Error(reason) => io.report(1, "skipmap: {reason}")

@@ -4,16 +4,17 @@ import ./dial { Step }
 import ./earth { Polar, Site }
 import ./hop { MinTakeoff }
 import ./layer { Layer }
+import ./setup { Setup }
 import ./signal {
   Hops, Limit, Signal, highest_limit_mhz, lands_up_to_the_highest_limit, path_limit,
 }
 
 pub type Reception = heard(Hops) | skip | unreachable
 
-pub fn at(signal: Signal, transmitter: Site, max_hops: Hops, place: Polar) -> Reception {
+pub fn at(setup: Setup, place: Polar) -> Reception {
   // The count is the one that a pixel centered there has, on any map.
   claim every count: BearingCount {
-    zone = coverage.zone_by_the_rules(signal, transmitter, max_hops, count, place)
+    zone = coverage.zone_by_the_rules(setup, count, place)
     if zone is :reached(hops) {
       result == :heard(hops)
     } else {
@@ -21,9 +22,8 @@ pub fn at(signal: Signal, transmitter: Site, max_hops: Hops, place: Polar) -> Re
     }
   }
 
-  route = transmitter.route(place.bearing)
-  if signal.fewest_hops(route, place.distance_km, max_hops) is some(hops) { return :heard(hops) }
-  is_skipped = signal.skip_km(route) is some(km) and place.distance_km < F64(km)
+  if setup.fewest_hops(place) is some(hops) { return :heard(hops) }
+  is_skipped = setup.skip_km(place.bearing) is some(km) and place.distance_km < F64(km)
   if is_skipped { :skip } else { :unreachable }
 }
 
@@ -52,7 +52,7 @@ pub proof fn the_highest_usable_frequency_is_exact(
   max_hops: Hops,
   place: Polar,
 ) {
-  claim if at(signal, transmitter, max_hops, place) returns reception
+  claim if at(Setup { signal, transmitter, max_hops }, place) returns reception
       and highest_usable(
         signal.layer, signal.min_takeoff, transmitter, max_hops, place,
       ) returns highest {

@@ -3,6 +3,10 @@ import ./view { Range, View }
 
 fn berlin() -> Site { Site(52.5, 13.4) }
 
+fn from_berlin(signal: Signal, max_hops: Hops) -> Setup {
+  Setup { signal, transmitter: berlin(), max_hops }
+}
+
 test "the skip zone ends at the skip distance, and a gap beyond it is unreachable" {
   // By the textbook, one hop lands from 3,814.6 to 3,835.8 km.
   signal = Signal { frequency_mhz: 23.6075, layer: Layer(7.0, 300.0, 0.0, 0) }
@@ -14,13 +18,13 @@ test "the skip zone ends at the skip distance, and a gap beyond it is unreachabl
     (7650.0, Reception.heard(2)),
     (11_475.0, Reception.unreachable),
   )
-  expect at(signal, berlin(), 2, Polar { bearing: 10.0, distance_km }) == reception
+  expect at(from_berlin(signal, 2), Polar { bearing: 10.0, distance_km }) == reception
 }
 
 test "a spot goes by its own bearing, and one where nothing lands has no skip zone" {
   signal = Signal { frequency_mhz: 23.72, layer: Layer(7.0, 300.0, 0.6, 1) }
-  expect at(signal, berlin(), 4, Polar { bearing: 90.0, distance_km: 1500.0 }) == :skip
-  expect at(signal, berlin(), 4, Polar { bearing: 0.0, distance_km: 1500.0 }) == :unreachable
+  expect at(from_berlin(signal, 4), Polar { bearing: 90.0, distance_km: 1500.0 }) == :skip
+  expect at(from_berlin(signal, 4), Polar { bearing: 0.0, distance_km: 1500.0 }) == :unreachable
 }
 
 test "the highest usable frequency leaves out the counts that are too low" {
@@ -42,10 +46,10 @@ test "a spot at a pixel's center has that pixel's hop count" (
 ) {
   signal = Signal { frequency_mhz: 14.0, layer: Layer(7.0, 300.0, 0.6, seed) }
   view = View { width, height, range_km }
-  for i, color in coverage.draw(signal, berlin(), max_hops, view).pixels {
+  for i, color in coverage.draw(from_berlin(signal, max_hops), view).pixels {
     place = view.center_of(i % width, i / width)
     if place.distance_km > earth.antipode_km { continue }
-    reception = at(signal, berlin(), max_hops, place)
+    reception = at(from_berlin(signal, max_hops), place)
     for hops in 1..=12 {
       expect (reception == :heard(hops)) == (color == palette.swatch(:reached(hops)).color)
     }

@@ -1,13 +1,14 @@
 // The text that's printed beside the map.
 import codec
 import ./dial
-import ./earth { Polar, Site }
+import ./earth { Polar }
 import ./grid
 import ./hop { MinTakeoff }
 import ./palette { Zone }
 import ./receiver { Receiver }
 import ./reception { Reception }
-import ./signal { Hops, Limit, Signal }
+import ./setup { Setup }
+import ./signal { Hops, Limit }
 import ./view { View }
 
 table Compass | label: Str | bearing: Int {
@@ -29,10 +30,10 @@ fn describe_skip(skip_km: Int?) -> Text {
   }
 }
 
-pub fn skip_table(signal: Signal, transmitter: Site) -> Text {
+pub fn skip_table(setup: Setup) -> Text {
   var text = "Bearing  Skip distance\n"
   for point in Compass.all {
-    skip_km = signal.skip_km(transmitter.route(F64(point.bearing)))
+    skip_km = setup.skip_km(F64(point.bearing))
     text.add("{point.label.pad_end(2)} {point.bearing.zero_pad(3)}   {describe_skip(skip_km)}\n")
   }
 
@@ -105,14 +106,15 @@ fn describe_limit(path: Limit?, min_takeoff: MinTakeoff) -> Text {
 }
 
 // The lines that say what a place hears, and what it could.
-fn describe_paths(signal: Signal, transmitter: Site, max_hops: Hops, place: Polar) -> Text {
+fn describe_paths(setup: Setup, place: Polar) -> Text {
+  Setup { signal, transmitter, max_hops } = setup
   usable = reception.highest_usable(signal.layer, signal.min_takeoff, transmitter, max_hops, place)
   highest = match usable {
     some(step) => "{step.printed()} MHz"
     none => "none"
   }
 
-  var text = "  {describe_reception(reception.at(signal, transmitter, max_hops, place))}\n"
+  var text = "  {describe_reception(reception.at(setup, place))}\n"
   text.add("  Highest usable frequency: {highest}\n")
   for i, limit in reception.limits(signal.layer, transmitter, max_hops, place) {
     text.add("  {(i + 1).with_noun("hop", "hops")}: {describe_limit(limit, signal.min_takeoff)}\n")
@@ -122,18 +124,12 @@ fn describe_paths(signal: Signal, transmitter: Site, max_hops: Hops, place: Pola
 }
 
 // A block for each receiver, after a blank line.
-pub fn receiver_blocks(
-  signal: Signal,
-  transmitter: Site,
-  max_hops: Hops,
-  view: View,
-  receivers: [Receiver],
-) -> Text {
+pub fn receiver_blocks(setup: Setup, view: View, receivers: [Receiver]) -> Text {
   var text = ""
   for receiver in receivers {
-    place = transmitter.path_to(receiver.site())
+    place = setup.transmitter.path_to(receiver.site())
     text.add("\nTo {receiver}: {describe_place(view, place)}\n")
-    text.add(describe_paths(signal, transmitter, max_hops, place))
+    text.add(describe_paths(setup, place))
   }
 
   text
