@@ -1,17 +1,8 @@
 import ./earth { Site }
+import ./helpers { SideUpTo2, berlin, from_berlin, signal_at }
 import ./layer { Layer }
 import ./ppm { Color }
 import ./view { Range }
-
-fn signal_at(frequency_mhz: F64, lumpiness: layer.Lumpiness = 0.0, seed: u64 = 0) -> Signal {
-  Signal { frequency_mhz, layer: Layer(7.0, 300.0, lumpiness, seed) }
-}
-
-fn berlin() -> Site { Site(52.5, 13.4) }
-
-fn from_berlin(signal: Signal, max_hops: Hops) -> Setup {
-  Setup { signal, transmitter: berlin(), max_hops }
-}
 
 fn color_of(zone: Zone) -> Color { palette.swatch(zone).color }
 
@@ -108,16 +99,14 @@ test "wherever one hop can end on the map, the bearings are a pixel or a kilomet
   expect gap_km <= max(view.km_per_pixel(), 1.0)
 }
 
-type TinySide = Int where 1 <= it <= 2
-
 test "any numbers that the command accepts make a map" (
   frequency_mhz: layer.Positive,
   critical_mhz: layer.Positive,
   height_km: layer.Positive,
   lumpiness: layer.Lumpiness,
   latitude: earth.Latitude,
-  width: TinySide,
-  height: TinySide,
+  width: SideUpTo2,
+  height: SideUpTo2,
   range_km: Range,
 ) {
   signal = Signal { frequency_mhz, layer: Layer(critical_mhz, height_km, lumpiness, 1) }

@@ -1,16 +1,9 @@
+import ./helpers { SideUpTo40, picture }
 import ./ppm { Color }
 
-// Lays the grid over a blank map, and spells each row with # for the grid and . for the map.
-fn picture(view: View) -> Text {
-  blank = Color { red: 1, green: 2, blue: 3 }
-  pixels = List.filled(view.width * view.height, blank)
-  var image = Image { width: view.width, height: view.height, pixels }
-  overlay(edit image, view)
-  image.pixels.chunks(view.width)
-    .map(row => {
-      row.map(color => if color == blank { "." } else { "#" }).join("")
-    })
-    .join("\n")
+fn drawn_grid(view: View) -> Text {
+  white = Color { red: 255, green: 255, blue: 255 }
+  picture(view.width, view.height, white, (edit image) => overlay(edit image, view))
 }
 
 test "the rings are at their true distances, and the lines are on the eight bearings" {
@@ -44,10 +37,8 @@ test "a wide map has round rings and dashed lines" {
     ...#......#####......#...
     ....#...............#....
     """
-  expect picture(View { width: 25, height: 13, range_km: 65 }) == expected
+  expect drawn_grid(View { width: 25, height: 13, range_km: 65 }) == expected
 }
-
-type SmallSide = Int where 1 <= it <= 40
 
 // How far a pixel's center is from the nearest ring, and from the nearest of the eight bearings.
 fn pixels_off(view: View, column: Int, row: Int) -> (F64, F64) {
@@ -63,7 +54,7 @@ fn pixels_off(view: View, column: Int, row: Int) -> (F64, F64) {
 }
 
 fn expect_true_grid(view: View) {
-  for row, marks in picture(view).lines() {
+  for row, marks in drawn_grid(view).lines() {
     for column, mark in marks.bytes {
       (off_ring, off_line) = pixels_off(view, column, row)
       if view.center_of(column, row).distance_km > earth.antipode_km {
@@ -78,8 +69,8 @@ fn expect_true_grid(view: View) {
 }
 
 test "the rings are whole, and no mark is over half a pixel from a ring or a bearing" (
-  width: SmallSide,
-  height: SmallSide,
+  width: SideUpTo40,
+  height: SideUpTo40,
   range_km: Range,
 ) {
   expect_true_grid(View { width, height, range_km })
@@ -91,7 +82,7 @@ test "the grid is true whether the sides are odd or even" {
 }
 
 test "each of the eight bearings has its dashes, on a map with even sides" {
-  marks = picture(View { width: 120, height: 100, range_km: 1000 })
+  marks = drawn_grid(View { width: 120, height: 100, range_km: 1000 })
   (column, row) =
     each((60, 41), (68, 41), (69, 50), (69, 59), (60, 59), (51, 58), (51, 50), (51, 41))
   expect marks.lines()[row][column] == '#'

@@ -2,6 +2,7 @@
 import big
 import codec
 import server/scenarios { CommandResult, check_all_or_nothing, read_file_bytes, run_command }
+import ./helpers { LayerHeight, Megahertz, SideUpTo8 }
 import ./model { Model }
 
 fn with_tool(scene: fn()) { scenarios.run(main, autostart: false, scene) }
@@ -324,22 +325,19 @@ test "a landing that's under a kilometer wide is in the table, as it's on the ma
   })
 }
 
-type Megahertz = Int where 3 <= it <= 30
-type Kilometers = Int where 100 <= it <= 600
 type Degrees = Int where 1 <= it <= 90
-type SmallSide = Int where 1 <= it <= 8
 
 test "generated options agree with the model too" (
   latitude: Latitude,
   longitude: Longitude,
   frequency: Megahertz,
-  layer_height: Kilometers,
+  layer_height: LayerHeight,
   lumpiness: Lumpiness,
   seed: u64,
   max_hops: Hops,
   minimum: Degrees,
-  width: SmallSide,
-  height: SmallSide,
+  width: SideUpTo8,
+  height: SideUpTo8,
   range_km: Range,
 ) with scenarios {
   model = Model {
@@ -527,13 +525,13 @@ test "generated receivers agree with the model too" (
   from: (WholeLatitude, WholeLongitude),
   to: WholePlaces,
   frequency: Megahertz,
-  layer_height: Kilometers,
+  layer_height: LayerHeight,
   lumpiness: Tenths,
   seed: u64,
   max_hops: Hops,
   minimum: Degrees,
-  width: SmallSide,
-  height: SmallSide,
+  width: SideUpTo8,
+  height: SideUpTo8,
   range_km: Range,
 ) with scenarios {
   model = Model {

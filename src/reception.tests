@@ -1,15 +1,10 @@
+import ./helpers { SideUpTo8, berlin, from_berlin, signal_at }
 import ./palette
 import ./view { Range, View }
 
-fn berlin() -> Site { Site(52.5, 13.4) }
-
-fn from_berlin(signal: Signal, max_hops: Hops) -> Setup {
-  Setup { signal, transmitter: berlin(), max_hops }
-}
-
 test "the skip zone ends at the skip distance, and a gap beyond it is unreachable" {
   // By the textbook, one hop lands from 3,814.6 to 3,835.8 km.
-  signal = Signal { frequency_mhz: 23.6075, layer: Layer(7.0, 300.0, 0.0, 0) }
+  signal = signal_at(23.6075)
   (distance_km, reception) = each(
     (0.0, Reception.skip),
     (3814.5, Reception.skip),
@@ -22,7 +17,7 @@ test "the skip zone ends at the skip distance, and a gap beyond it is unreachabl
 }
 
 test "a spot goes by its own bearing, and one where nothing lands has no skip zone" {
-  signal = Signal { frequency_mhz: 23.72, layer: Layer(7.0, 300.0, 0.6, 1) }
+  signal = signal_at(23.72, 0.6, 1)
   expect at(from_berlin(signal, 4), Polar { bearing: 90.0, distance_km: 1500.0 }) == :skip
   expect at(from_berlin(signal, 4), Polar { bearing: 0.0, distance_km: 1500.0 }) == :unreachable
 }
@@ -35,16 +30,14 @@ test "the highest usable frequency leaves out the counts that are too low" {
   expect (highest.map(step => step.printed()) else "none") == expected
 }
 
-type SmallSide = Int where 1 <= it <= 6
-
 test "a spot at a pixel's center has that pixel's hop count" (
   seed: u64,
   max_hops: Hops,
-  width: SmallSide,
-  height: SmallSide,
+  width: SideUpTo8,
+  height: SideUpTo8,
   range_km: Range,
 ) {
-  signal = Signal { frequency_mhz: 14.0, layer: Layer(7.0, 300.0, 0.6, seed) }
+  signal = signal_at(14.0, 0.6, seed)
   view = View { width, height, range_km }
   for i, color in coverage.draw(from_berlin(signal, max_hops), view).pixels {
     place = view.center_of(i % width, i / width)

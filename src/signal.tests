@@ -1,13 +1,10 @@
 import ./earth { Site }
-
-fn smooth(frequency_mhz: F64, min_takeoff: MinTakeoff = 0.0) -> Signal {
-  Signal { frequency_mhz, layer: Layer(7.0, 300.0, 0.0, 0), min_takeoff }
-}
+import ./helpers { LayerHeight, Megahertz, signal_at }
 
 fn eastward() -> Route { Site(0.0, 0.0).route(90.0) }
 
 test "under a smooth layer, each 3,836 km takes another hop" {
-  signal = smooth(14.0)
+  signal = signal_at(14.0)
   expect signal.fewest_hops(eastward(), 500.0, 12) is none
   expect signal.fewest_hops(eastward(), 3800.0, 12) == 1
   expect signal.fewest_hops(eastward(), 3900.0, 12) == 2
@@ -16,23 +13,23 @@ test "under a smooth layer, each 3,836 km takes another hop" {
 }
 
 test "a place that needs one hop too many isn't reached" {
-  expect smooth(14.0).fewest_hops(eastward(), 7700.0, 3) == 3
-  expect smooth(14.0).fewest_hops(eastward(), 7700.0, 2) is none
+  expect signal_at(14.0).fewest_hops(eastward(), 7700.0, 3) == 3
+  expect signal_at(14.0).fewest_hops(eastward(), 7700.0, 2) is none
 }
 
 test "near the highest frequency, there's a gap between one hop and two" {
-  expect smooth(22.0).fewest_hops(eastward(), 3500.0, 12) == 1
-  expect smooth(22.0).fewest_hops(eastward(), 4500.0, 12) is none
-  expect smooth(22.0).fewest_hops(eastward(), 6000.0, 12) == 2
+  expect signal_at(22.0).fewest_hops(eastward(), 3500.0, 12) == 1
+  expect signal_at(22.0).fewest_hops(eastward(), 4500.0, 12) is none
+  expect signal_at(22.0).fewest_hops(eastward(), 6000.0, 12) == 2
 }
 
 test "a place that's too far for the antenna's lowest ray takes more hops, or isn't reached" {
   // A ray at 5 degrees covers 2,877 km.
-  signal = smooth(14.0, min_takeoff: 5.0)
+  signal = signal_at(14.0, min_takeoff: 5.0)
   expect signal.fewest_hops(eastward(), 2870.0, 12) == 1
   expect signal.fewest_hops(eastward(), 2880.0, 12) == 2
   expect signal.fewest_hops(eastward(), 2880.0, 1) is none
-  expect smooth(22.0, min_takeoff: 5.0).fewest_hops(eastward(), 2880.0, 12) is none
+  expect signal_at(22.0, min_takeoff: 5.0).fewest_hops(eastward(), 2880.0, 12) is none
 }
 
 test "a later hop can be flatter than the minimum" {
@@ -65,20 +62,13 @@ fn model_lands(signal: Signal, distance_km: F64, hops: Int) -> Bool {
   true
 }
 
-type Megahertz = Int where 3 <= it <= 30
-
 test "under a lumpy layer, the count matches a model" (
   seed: u64,
   frequency: Megahertz,
   max_hops: Hops,
   minimum: MinTakeoff,
 ) {
-  signal = Signal {
-    frequency_mhz: F64(frequency),
-    layer: Layer(7.0, 300.0, 0.7, seed),
-    min_takeoff: each(0.0, minimum / 10.0, minimum),
-  }
-
+  signal = signal_at(F64(frequency), 0.7, seed, each(0.0, minimum / 10.0, minimum))
   counts = List.filled_by(max_hops, i => i + 1)
   for distance in 0..=20_000 by 250 {
     expected = counts.first_where(hops => model_lands(signal, F64(distance), hops))
@@ -91,7 +81,7 @@ test "raising the minimum never reaches a new place, or one by fewer hops" (
   frequency: Megahertz,
   max_hops: Hops,
 ) {
-  signal = Signal { frequency_mhz: F64(frequency), layer: Layer(7.0, 300.0, 1.0, seed) }
+  signal = signal_at(F64(frequency), 1.0, seed)
   for distance in 0..=20_000 by 1000 {
     counts = [0.0, 0.1, 1.0, 3.0, 5.0, 10.0, 20.0, 45.0, 90.0].map(min_takeoff => {
       Int(Signal { ..signal, min_takeoff }.fewest_hops(eastward(), F64(distance), max_hops) else 13)
@@ -102,7 +92,7 @@ test "raising the minimum never reaches a new place, or one by fewer hops" (
 }
 
 test "a path works the same from either end" (seed: u64, frequency: Megahertz) {
-  signal = Signal { frequency_mhz: F64(frequency), layer: Layer(7.0, 300.0, 0.7, seed) }
+  signal = signal_at(F64(frequency), 0.7, seed)
   for degrees in 5..180 by 10 {
     distance_km = F64(degrees).to_radians() * 6371.0
     back = Site(0.0, F64(degrees)).route(270.0)
@@ -132,41 +122,40 @@ test "a path lands right up to its limit, and at no frequency if it's too long" 
 }
 
 test "when the hops tie, the first one sets the limit" (hops: Hops) {
-  expect path_limit(smooth(14.0).layer, eastward(), 3000.0, hops)?.weakest_hop == 1
+  expect path_limit(signal_at(14.0).layer, eastward(), 3000.0, hops)?.weakest_hop == 1
   expect path_limit(Layer(7.0, 300.0, 1.0, 1), eastward(), 0.0, hops)?.weakest_hop == 1
 }
 
 test "at or below the critical frequency, there's no skip zone" {
-  expect smooth(each(0.1, 7.0)).skip_km(eastward()) == 0
+  expect signal_at(each(0.1, 7.0)).skip_km(eastward()) == 0
 }
 
 test "above the limit for a ray along the horizon, nothing lands" {
-  expect smooth(23.6).skip_km(eastward()) is not none
-  expect smooth(23.61).skip_km(eastward()) is none
+  expect signal_at(23.6).skip_km(eastward()) is not none
+  expect signal_at(23.61).skip_km(eastward()) is none
 }
 
 test "a smooth layer's skip distance is the textbook's, rounded up" {
   frequency_mhz = F64(each(8..=23))
   angle = (7.0 / frequency_mhz).acos()
   exact_km = 2.0 * 6371.0 * ((6671.0 / 6371.0 * angle.sin()).asin() - angle)
-  expect smooth(frequency_mhz).skip_km(eastward()) == exact_km.ceil().to_int()
+  expect signal_at(frequency_mhz).skip_km(eastward()) == exact_km.ceil().to_int()
 }
 
 test "a landing that the minimum cuts to under a kilometer is found, and none past it" {
   // By the textbook, this lands from 2,582.4 km, by a ray that leaves at 6.9411 degrees.
-  expect smooth(22.0, min_takeoff: each(6.0, 6.94)).skip_km(eastward()) == 2583
-  expect not smooth(22.0, min_takeoff: 6.94).lands(eastward(), each(2582.0, 2583.0), 1)
-  expect smooth(22.0, min_takeoff: each(6.942, 90.0)).skip_km(eastward()) is none
+  expect signal_at(22.0, min_takeoff: each(6.0, 6.94)).skip_km(eastward()) == 2583
+  expect not signal_at(22.0, min_takeoff: 6.94).lands(eastward(), each(2582.0, 2583.0), 1)
+  expect signal_at(22.0, min_takeoff: each(6.942, 90.0)).skip_km(eastward()) is none
 }
 
 test "an antenna that only sends straight up is only heard below the critical frequency" {
-  expect smooth(7.0, min_takeoff: 90.0).skip_km(eastward()) == 0
-  expect smooth(7.0001, min_takeoff: 90.0).skip_km(eastward()) is none
+  expect signal_at(7.0, min_takeoff: 90.0).skip_km(eastward()) == 0
+  expect signal_at(7.0001, min_takeoff: 90.0).skip_km(eastward()) is none
 }
 
 test "the skip distance is the model's first landing, by any number of hops" {
-  frequency_mhz = each(6.0, 14.0, 22.0, 26.0)
-  signal = Signal { frequency_mhz, layer: Layer(7.0, 300.0, 1.0, u64(each(0..6))) }
+  signal = signal_at(each(6.0, 14.0, 22.0, 26.0), 1.0, u64(each(0..6)))
   var first: Int? = none
   for km in 0..=8000 {
     if [1, 2, 3].any(hops => model_lands(signal, F64(km), hops)) {
@@ -185,13 +174,12 @@ test "no hop lands beyond the limit of the search" (seed: u64, height_km: layer.
   }
 }
 
-type Kilometers = Int where 100 <= it <= 600
 type Reach = Int where 0 <= it <= 8000
 
 // Just below the frequency at which a landing vanishes, it's as narrow as it gets.
 test "once the frequency is too high for a skip distance within reach, nothing lands within it" (
   seed: u64,
-  height: Kilometers,
+  height: LayerHeight,
   lumpiness: layer.Lumpiness,
   reach_km: Reach,
   minimum: MinTakeoff,

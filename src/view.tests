@@ -1,4 +1,5 @@
 import ./earth { Site }
+import ./helpers { berlin }
 
 test "north is up, east is right, and the range is to the nearest edge" {
   view = View { width: 9, height: 5, range_km: 250 }
@@ -67,7 +68,7 @@ test "rounding doesn't move a place off the transmitter's meridian, or off due e
   for degrees in -89..=89 {
     other = F64(degrees) + 0.3
     for longitude in [13.4, -166.6] {
-      expect tall.pixel_at(Site(52.5, 13.4).path_to(Site(other, longitude)))?.column == 1
+      expect tall.pixel_at(berlin().path_to(Site(other, longitude)))?.column == 1
     }
 
     expect wide.pixel_at(Site(0.0, 13.4).path_to(Site(0.0, 2.0 * other)))?.row == 1
