@@ -22,19 +22,26 @@ fn incidence(height_km: F64, length_km: F64) -> F64 {
   min(across.atan2(up), incidence_cap(height_km))
 }
 
-// How far above the horizon a hop's ray leaves. Rounding mustn't take the longest one's below zero.
-pub fn takeoff_degrees(height_km: F64, length_km: F64) -> F64 {
-  max(pi / 2.0 - incidence(height_km, length_km) - length_km / (2.0 * radius_km), 0.0).to_degrees()
+// A hop's ray, which meets the layer at this height and comes down this far away.
+pub data Ray { height_km: F64, length_km: F64 }
+
+// Whether it would have to leave below the horizon.
+pub inline fn Ray.is_too_long(self) -> Bool { not (@length_km <= longest_km(@height_km)) }
+
+// How far above the horizon it leaves. Rounding mustn't take the longest one's angle below zero.
+pub fn Ray.takeoff_degrees(self) -> F64 {
+  half_arc = @length_km / (2.0 * radius_km)
+  max(pi / 2.0 - incidence(@height_km, @length_km) - half_arc, 0.0).to_degrees()
 }
 
 // The lowest angle that an antenna can launch, in degrees above the horizon.
 pub type MinTakeoff = F64 where 0.0 <= it <= 90.0, "must be from 0 to 90"
 
 // No angle is below 0, so a map that has no minimum needn't work any out.
-pub fn is_too_low(min_takeoff: MinTakeoff, height_km: F64, length_km: F64) -> Bool {
-  claim result == (takeoff_degrees(height_km, length_km) < min_takeoff)
+pub fn Ray.is_too_low(self, min_takeoff: MinTakeoff) -> Bool {
+  claim result == (@takeoff_degrees() < min_takeoff)
 
-  min_takeoff > 0.0 and takeoff_degrees(height_km, length_km) < min_takeoff
+  min_takeoff > 0.0 and @takeoff_degrees() < min_takeoff
 }
 
 // The secant law, for a hop that isn't too long.
@@ -49,5 +56,6 @@ pub fn is_usable(frequency_mhz: F64, patch: Patch, length_km: F64) -> Bool {
   claim result == (obeys_secant_law and length_km <= longest_km(patch.height_km))
 
   // Capping the angle isn't enough: a longer hop's ray would have to pass through the ground.
-  length_km <= longest_km(patch.height_km) and frequency_mhz <= highest_mhz(patch, length_km)
+  ray = Ray { height_km: patch.height_km, length_km }
+  not ray.is_too_long() and frequency_mhz <= highest_mhz(patch, length_km)
 }

@@ -41,7 +41,7 @@ test "the angle and the highest frequency match a ray's" (height: Height, takeof
   height_km = F64(height)
   (length_km, angle) = shoot_ray(height_km, F64(takeoff))
   expect incidence(height_km, length_km).is_near(angle, 1e-9)
-  expect takeoff_degrees(height_km, length_km).is_near(F64(takeoff), 1e-9)
+  expect Ray { height_km, length_km }.takeoff_degrees().is_near(F64(takeoff), 1e-9)
 
   // A ray along the horizon is right at the limit, so step a millimeter inside it.
   inside_km = length_km - 1e-6
@@ -61,20 +61,22 @@ test "nothing does better than a ray along the horizon" (height: Height, length:
 
 test "the longest hop leaves along the horizon, with no minus sign" {
   for height in 1..=2000 {
-    expect takeoff_degrees(F64(height), longest_km(F64(height))).to_fixed(1) == "0.0"
+    ray = Ray { height_km: F64(height), length_km: longest_km(F64(height)) }
+    expect ray.takeoff_degrees().to_fixed(1) == "0.0"
   }
 }
 
 test "a ray is too low only if it's below the minimum, by however little" {
   (length_km, _) = shoot_ray(300.0, 5.0)
-  exact = takeoff_degrees(300.0, length_km)
-  expect not is_too_low(each(0.0, 4.999, exact), 300.0, length_km)
-  expect is_too_low(each(F64.from_bits(exact.bits() + 1), 5.001, 90.0), 300.0, length_km)
+  ray = Ray { height_km: 300.0, length_km }
+  exact = ray.takeoff_degrees()
+  expect not ray.is_too_low(each(0.0, 4.999, exact))
+  expect ray.is_too_low(each(F64.from_bits(exact.bits() + 1), 5.001, 90.0))
 }
 
 test "a minimum of 0 allows the longest hop, and one of 90 only straight up" (height: Height) {
   height_km = F64(height)
-  expect not is_too_low(0.0, height_km, longest_km(height_km))
-  expect not is_too_low(90.0, height_km, 0.0)
-  expect is_too_low(90.0, height_km, 1e-6)
+  expect not Ray { height_km, length_km: longest_km(height_km) }.is_too_low(0.0)
+  expect not Ray { height_km, length_km: 0.0 }.is_too_low(90.0)
+  expect Ray { height_km, length_km: 1e-6 }.is_too_low(90.0)
 }

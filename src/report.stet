@@ -99,10 +99,10 @@ fn describe_reception(reception: Reception) -> Text {
 
 fn describe_limit(path: Limit?, min_takeoff: MinTakeoff) -> Text {
   limit = path else return "too long"
-  remark = if limit.is_too_low(min_takeoff) { " (too low)" } else { "" }
+  remark = if limit.first_ray.is_too_low(min_takeoff) { " (too low)" } else { "" }
+  takeoff = limit.first_ray.takeoff_degrees().to_fixed(1)
   "up to {dial.round_down(limit.mhz).printed()} MHz, "
-    + "takeoff {limit.takeoff_degrees.to_fixed(1)} degrees, limited by hop {limit.weakest_hop}"
-    + remark
+    + "takeoff {takeoff} degrees, limited by hop {limit.weakest_hop}{remark}"
 }
 
 // The lines that say what a place hears, and what it could.
@@ -183,9 +183,13 @@ test "a distance and a bearing are the nearest whole ones, and no bearing is 360
 }
 
 test "a count is too low by its exact angle, and one that's too long says only that" {
-  limit = Limit { mhz: 22.095, weakest_hop: 1, takeoff_degrees: 1.74 }
+  first_ray = hop.Ray { height_km: 300.0, length_km: 3467.74 }
+  exact = first_ray.takeoff_degrees()
+  expect 1.74 < exact < 1.7401
+
+  limit = Limit { mhz: 22.095, weakest_hop: 1, first_ray }
   line = "up to 22.09 MHz, takeoff 1.7 degrees, limited by hop 1"
-  expect describe_limit(limit, each(0.0, 1.72, 1.74)) == line
+  expect describe_limit(limit, each(0.0, 1.72, 1.74, exact)) == line
   expect describe_limit(limit, each(1.7401, 90.0)) == "{line} (too low)"
   expect describe_limit(none, 90.0) == "too long"
 }

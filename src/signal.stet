@@ -1,6 +1,6 @@
 // Where a signal comes down, along one route from the transmitter.
 import ./earth { Route }
-import ./hop { MinTakeoff, Patch }
+import ./hop { MinTakeoff, Patch, Ray }
 import ./layer { Layer }
 
 // There's a color for each of these counts.
@@ -23,7 +23,7 @@ fn Signal.makes_hop(self, route: Route, length_km: F64, index: Int) -> Bool {
 
   patch = patch_for(@layer, route, length_km, index)
   hop.is_usable(@frequency_mhz, patch, length_km)
-    and not (index == 0 and hop.is_too_low(@min_takeoff, patch.height_km, length_km))
+    and not (index == 0 and Ray { height_km: patch.height_km, length_km }.is_too_low(@min_takeoff))
 }
 
 // Whether the signal covers the distance in exactly this many equal hops.
@@ -60,10 +60,8 @@ pub fn Signal.fewest_hops(self, route: Route, distance_km: F64, max_hops: Hops) 
 // No frequency is above or below a NaN, so it couldn't be a limit.
 pub type LimitMhz = F64 where not it.is_nan()
 
-// The most that a path carries, the first hop that carries no more, and the path's takeoff angle.
-pub data Limit { mhz: LimitMhz, weakest_hop: Hops, takeoff_degrees: F64 }
-
-pub fn Limit.is_too_low(self, min_takeoff: MinTakeoff) -> Bool { @takeoff_degrees < min_takeoff }
+// The most that a path carries, the first hop that carries no more, and the antenna's ray.
+pub data Limit { mhz: LimitMhz, weakest_hop: Hops, first_ray: Ray }
 
 // Returns none if one of the equal hops needs a ray below the horizon.
 pub fn path_limit(layer: Layer, route: Route, distance_km: F64, hops: Hops) -> Limit? {
@@ -73,7 +71,7 @@ pub fn path_limit(layer: Layer, route: Route, distance_km: F64, hops: Hops) -> L
       Signal { frequency_mhz, layer, min_takeoff }.lands(route, distance_km, hops)
         == (result is some(limit)
           and frequency_mhz <= limit.mhz
-          and not limit.is_too_low(min_takeoff))
+          and not limit.first_ray.is_too_low(min_takeoff))
     }
   }
 
@@ -81,7 +79,7 @@ pub fn path_limit(layer: Layer, route: Route, distance_km: F64, hops: Hops) -> L
   var mhz = F64.infinity(), weakest_hop: Hops = 1
   for index in 0..hops {
     patch = patch_for(layer, route, length_km, index)
-    if not (length_km <= hop.longest_km(patch.height_km)) { return none }
+    if Ray { height_km: patch.height_km, length_km }.is_too_long() { return none }
     carried_mhz: LimitMhz = hop.highest_mhz(patch, length_km)
     if carried_mhz < mhz {
       mhz = carried_mhz
@@ -90,7 +88,7 @@ pub fn path_limit(layer: Layer, route: Route, distance_km: F64, hops: Hops) -> L
   }
 
   first = patch_for(layer, route, length_km, 0)
-  Limit { mhz, weakest_hop, takeoff_degrees: hop.takeoff_degrees(first.height_km, length_km) }
+  Limit { mhz, weakest_hop, first_ray: Ray { height_km: first.height_km, length_km } }
 }
 
 // The most that any count up to `max_hops` carries, or none if each is too long or too low.
@@ -104,7 +102,7 @@ pub fn highest_limit_mhz(
   claim if result is some(highest) {
     any hops in 1..=max_hops {
       path_limit(layer, route, distance_km, hops) is some(limit)
-        and not limit.is_too_low(min_takeoff)
+        and not limit.first_ray.is_too_low(min_takeoff)
         and identical(limit.mhz, highest)
     }
   }
@@ -121,7 +119,7 @@ pub fn highest_limit_mhz(
   var highest_mhz: LimitMhz? = none
   for hops in 1..=max_hops {
     limit = path_limit(layer, route, distance_km, hops) else continue
-    if limit.is_too_low(min_takeoff) { continue }
+    if limit.first_ray.is_too_low(min_takeoff) { continue }
     if not (highest_mhz is some(highest) and limit.mhz <= highest) { highest_mhz = limit.mhz }
   }
 
@@ -137,7 +135,8 @@ pub fn Signal.hop_limit_km(self) -> Int {
 // Whether a first hop would clear both the horizon and the minimum, under a layer of this height.
 // It's inline so that the search works out the longest hop under the layer's floor only once.
 inline fn Signal.is_steep_enough(self, height_km: F64, length_km: F64) -> Bool {
-  length_km <= hop.longest_km(height_km) and not hop.is_too_low(@min_takeoff, height_km, length_km)
+  ray = Ray { height_km, length_km }
+  not ray.is_too_long() and not ray.is_too_low(@min_takeoff)
 }
 
 // Whether the antenna can launch a first hop of this length.
@@ -241,7 +240,7 @@ pub proof fn lands_up_to_the_highest_limit(
         does_land
           == (path is some(limit)
             and signal.frequency_mhz <= limit.mhz
-            and not limit.is_too_low(signal.min_takeoff))
+            and not limit.first_ray.is_too_low(signal.min_takeoff))
       }
     }
   }
@@ -250,7 +249,7 @@ pub proof fn lands_up_to_the_highest_limit(
 // How far above the horizon the first of a path's equal hops leaves.
 spec fn first_takeoff_degrees(layer: Layer, route: Route, distance_km: F64, hops: Hops) -> F64 {
   length_km = distance_km / F64(hops)
-  hop.takeoff_degrees(patch_for(layer, route, length_km, 0).height_km, length_km)
+  Ray { height_km: patch_for(layer, route, length_km, 0).height_km, length_km }.takeoff_degrees()
 }
 
 pub proof fn no_place_is_reached_below_the_minimum(

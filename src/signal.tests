@@ -36,7 +36,8 @@ test "a later hop can be flatter than the minimum" {
   // The layer is higher over the first of these two hops.
   sky = Layer(7.0, 300.0, 0.7, 6)
   angles = [0, 1].map(index => {
-    hop.takeoff_degrees(patch_for(sky, eastward(), 2500.0, index).height_km, 2500.0)
+    height_km = patch_for(sky, eastward(), 2500.0, index).height_km
+    Ray { height_km, length_km: 2500.0 }.takeoff_degrees()
   })
 
   expect angles[1] < angles[0] - 0.1
