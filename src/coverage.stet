@@ -6,6 +6,7 @@ import ./palette { Zone }
 import ./ppm { Image }
 import ./setup { Setup }
 import ./signal { Hops, Signal }
+import ./skip
 import ./view { View }
 
 // The rules for one place, with nothing worked out ahead. The skip zone is traced on `count` evenly
@@ -24,11 +25,9 @@ pub spec fn zone_by_the_rules(setup: Setup, count: BearingCount, place: Polar) -
 
 // Whether a distance is short of the first landing, on the bearing that's `steps` from north.
 spec fn is_skipped_on(setup: Setup, count: BearingCount, steps: F64, distance_km: F64) -> Bool {
-  steps.to_int() is some(index)
-    and setup.signal.skip_km(
-      setup.transmitter.route(360.0 * F64(index.floor_mod(count)) / F64(count))
-    ) is some(km)
-    and distance_km < F64(km)
+  index = steps.to_int() else return false
+  route = setup.transmitter.route(360.0 * F64(index.floor_mod(count)) / F64(count))
+  skip.first_landing_km(setup.signal, route) is some(km) and distance_km < F64(km)
 }
 
 // A multiple of eight, so that the bearings include the ones that are printed.
@@ -38,7 +37,7 @@ pub type BearingCount = Int where it > 0 and it % 8 == 0
 // that's more, since skip distances are no finer.
 pub fn bearing_count(signal: Signal, view: View) -> BearingCount {
   corner = F64(view.width).hypot(F64(view.height)) / 2.0
-  radius = min(F64(signal.hop_limit_km()) / max(view.km_per_pixel(), 1.0), corner)
+  radius = min(F64(skip.hop_limit_km(signal)) / max(view.km_per_pixel(), 1.0), corner)
   circumference = (tau * radius).to_int() else panic("the radius is within the map")
   (circumference + 1).round_up(8)
 }
@@ -49,7 +48,8 @@ type Outline { skips_km: List<Int?> } where skips_km.size > 0
 
 spec fn Outline.is_traced(self, setup: Setup, count: BearingCount) -> Bool {
   @skips_km.size == count and every i, skip_km in @skips_km {
-    skip_km == setup.signal.skip_km(setup.transmitter.route(360.0 * F64(i) / F64(count)))
+    route = setup.transmitter.route(360.0 * F64(i) / F64(count))
+    skip_km == skip.first_landing_km(setup.signal, route)
   }
 }
 

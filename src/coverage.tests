@@ -37,7 +37,7 @@ test "on the eight bearings, the map agrees with the skip distance and the hop c
   steps = [(0, -1), (1, -1), (1, 0), (1, 1), (0, 1), (-1, 1), (-1, 0), (-1, -1)]
   for point, (right, down) in steps {
     route = berlin().route(45.0 * F64(point))
-    skip_km = signal.skip_km(route)
+    skip_km = skip.first_landing_km(signal, route)
     for step in 1..=20 {
       distance_km = 200.0 * F64(step) * F64(right).hypot(F64(down))
       expected: Zone = if skip_km is some(km) and distance_km < F64(km) {

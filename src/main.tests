@@ -4,6 +4,7 @@ import codec
 import server/scenarios { CommandResult, check_all_or_nothing, read_file_bytes, run_command }
 import ./helpers { LayerHeight, Megahertz, SideUpTo8 }
 import ./model { Model }
+import ./skip
 
 fn with_tool(scene: fn()) { scenarios.run(main, autostart: false, scene) }
 
@@ -100,7 +101,8 @@ test "a low frequency has no skip zone, and a high one never comes down" with sc
 test "each line is for its own bearing, under the layer that was asked for" with scenarios {
   signal = Signal { frequency_mhz: 14.0, layer: Layer(8.0, 350.0, 0.6, 5) }
   expected = List.filled_by(8, i => {
-    "{signal.skip_km(Site(52.0, 13.0).route(45.0 * F64(i))) else panic("14 MHz lands")} km"
+    route = Site(52.0, 13.0).route(45.0 * F64(i))
+    "{skip.first_landing_km(signal, route) else panic("14 MHz lands")} km"
   })
 
   expect Set.of(expected).size == 8

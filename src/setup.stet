@@ -1,6 +1,7 @@
 // The settings that decide where one run's signal is heard. How that's drawn is up to a View.
 import ./earth { Polar, Site }
 import ./signal { Hops, Signal }
+import ./skip
 
 pub data Setup { signal: Signal, transmitter: Site, max_hops: Hops }
 
@@ -9,4 +10,6 @@ pub fn Setup.fewest_hops(self, place: Polar) -> Hops? {
   @signal.fewest_hops(@transmitter.route(place.bearing), place.distance_km, @max_hops)
 }
 
-pub fn Setup.skip_km(self, bearing: F64) -> Int? { @signal.skip_km(@transmitter.route(bearing)) }
+pub fn Setup.skip_km(self, bearing: F64) -> Int? {
+  skip.first_landing_km(@signal, @transmitter.route(bearing))
+}

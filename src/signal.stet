@@ -27,7 +27,7 @@ fn Signal.makes_hop(self, route: Route, length_km: F64, index: Int) -> Bool {
 }
 
 // Whether the signal covers the distance in exactly this many equal hops.
-fn Signal.lands(self, route: Route, distance_km: F64, hops: Hops) -> Bool {
+pub fn Signal.lands(self, route: Route, distance_km: F64, hops: Hops) -> Bool {
   claim result == every index in 0..hops { @makes_hop(route, distance_km / F64(hops), index) }
 
   length_km = distance_km / F64(hops)
@@ -124,100 +124,6 @@ pub fn highest_limit_mhz(
   }
 
   highest_mhz
-}
-
-// No single hop is longer than this.
-pub fn Signal.hop_limit_km(self) -> Int {
-  hop.longest_km(@layer.ceiling_km()).ceil().to_int(0, earth.antipode_whole_km)
-    else panic("a hop covers less than half of the earth")
-}
-
-// Whether a first hop would clear both the horizon and the minimum, under a layer of this height.
-// It's inline so that the search works out the longest hop under the layer's floor only once.
-inline fn Signal.is_steep_enough(self, height_km: F64, length_km: F64) -> Bool {
-  ray = Ray { height_km, length_km }
-  not ray.is_too_long() and not ray.is_too_low(@min_takeoff)
-}
-
-// Whether the antenna can launch a first hop of this length.
-fn Signal.launches(self, route: Route, length_km: F64) -> Bool {
-  @is_steep_enough(@layer.above(route.place_at(0.5 * length_km)).height_km, length_km)
-}
-
-// If the antenna's flattest ray would come down in the kilometer that ends at `km`, returns where.
-fn Signal.flattest_hop_km(self, route: Route, km: Int) -> F64? {
-  claim if result is some(length_km) { F64(km) - 1.0 <= length_km <= F64(km) }
-
-  is_far_end_clear = @launches(route, F64(km))
-  if is_far_end_clear == @launches(route, F64(km) - 1.0) { return none }
-
-  // These count back from `km`. Under a steeply rising layer, it's the longer hop that's clear.
-  var clear_km = if is_far_end_clear { 0.0 } else { 1.0 }
-  var blocked_km = 1.0 - clear_km
-
-  // This narrows it to a micron.
-  for _ in 0..30 {
-    invariant 0.0 <= clear_km <= 1.0 and 0.0 <= blocked_km <= 1.0
-
-    middle_km = (clear_km + blocked_km) / 2.0
-    if @launches(route, F64(km) - middle_km) {
-      clear_km = middle_km
-    } else {
-      blocked_km = middle_km
-    }
-  }
-
-  proof a_step_back_stays_in_the_kilometer(F64(km), clear_km)
-  F64(km) - clear_km
-}
-
-proof fn a_step_back_stays_in_the_kilometer(km: F64, back_km: F64) {
-  require km.is_finite(), 0.0 <= back_km <= 1.0
-
-  claim km - 1.0 <= km - back_km <= km
-}
-
-// The flattest ray carries the highest frequency, so it can land where no whole kilometer does.
-fn Signal.lands_by_flattest_ray(self, route: Route, km: Int) -> Bool {
-  not @is_steep_enough(@layer.floor_km(), F64(km))
-    and @flattest_hop_km(route, km) is some(length_km)
-    and @lands(route, length_km, 1)
-}
-
-// Returns where the signal first comes down, rounded up to a kilometer, or none if it never does.
-// Only single hops are tried, since a longer path's first hop has already landed. Under a lumpy
-// layer, landings come and go with distance, so a bisection could miss the first.
-pub fn Signal.skip_km(self, route: Route) -> Int? {
-  claim if result is some(km) { km >= 0 }
-  claim if result is some(km) and not @lands(route, F64(km), 1) {
-    @flattest_hop_km(route, km) is some(length_km)
-      and F64(km) - 1.0 <= length_km <= F64(km)
-      and @lands(route, length_km, 1)
-  }
-
-  claim every km in 0..=@hop_limit_km() {
-    if @lands(route, F64(km), 1) or @lands_by_flattest_ray(route, km) {
-      result is some(first) and first <= km
-    }
-  }
-
-  for km in 0..=@hop_limit_km() {
-    if @lands(route, F64(km), 1) or @lands_by_flattest_ray(route, km) { return km }
-  }
-
-  none
-}
-
-// This is why `skip_km` can leave out the paths that have several hops.
-pub proof fn a_path_first_lands_after_one_hop(
-  signal: Signal,
-  route: Route,
-  distance_km: F64,
-  hops: Hops,
-) {
-  claim if signal.lands(route, distance_km, hops) {
-    signal.lands(route, distance_km / F64(hops), 1)
-  }
 }
 
 // Some count lands at just the frequencies up to the highest limit.
