@@ -4,10 +4,9 @@ import ./dial { Step }
 import ./earth { Polar, Site }
 import ./hop { MinTakeoff }
 import ./layer { Layer }
+import ./limit { Limit, highest_limit_mhz, lands_up_to_the_highest_limit, path_limit }
 import ./setup { Setup }
-import ./signal {
-  Hops, Limit, Signal, highest_limit_mhz, lands_up_to_the_highest_limit, path_limit,
-}
+import ./signal { Hops, Signal }
 
 pub type Reception = heard(Hops) | skip | unreachable
 

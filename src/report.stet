@@ -4,11 +4,12 @@ import ./dial
 import ./earth { Polar }
 import ./grid
 import ./hop { MinTakeoff }
+import ./limit { Limit }
 import ./palette { Zone }
 import ./receiver { Receiver }
 import ./reception { Reception }
 import ./setup { Setup }
-import ./signal { Hops, Limit }
+import ./signal { Hops }
 import ./view { View }
 
 table Compass | label: Str | bearing: Int {

@@ -1,0 +1,100 @@
+// The highest frequencies that the paths to one place carry.
+import ./earth { Route }
+import ./hop { MinTakeoff, Ray }
+import ./layer { Layer }
+import ./signal { Hops, Signal, patch_for }
+
+// No frequency is above or below a NaN, so it couldn't be a limit.
+pub type LimitMhz = F64 where not it.is_nan()
+
+// The most that a path carries, the first hop that carries no more, and the antenna's ray.
+pub data Limit { mhz: LimitMhz, weakest_hop: Hops, first_ray: Ray }
+
+// Returns none if one of the equal hops needs a ray below the horizon.
+pub fn path_limit(layer: Layer, route: Route, distance_km: F64, hops: Hops) -> Limit? {
+  // The path works at just the frequencies up to its limit, unless it's too low.
+  claim every frequency_mhz: F64 {
+    every min_takeoff: MinTakeoff {
+      Signal { frequency_mhz, layer, min_takeoff }.lands(route, distance_km, hops)
+        == (result is some(limit)
+          and frequency_mhz <= limit.mhz
+          and not limit.first_ray.is_too_low(min_takeoff))
+    }
+  }
+
+  length_km = distance_km / F64(hops)
+  var mhz = F64.infinity(), weakest_hop: Hops = 1
+  for index in 0..hops {
+    patch = patch_for(layer, route, length_km, index)
+    if Ray { height_km: patch.height_km, length_km }.is_too_long() { return none }
+    carried_mhz: LimitMhz = hop.highest_mhz(patch, length_km)
+    if carried_mhz < mhz {
+      mhz = carried_mhz
+      weakest_hop = index + 1
+    }
+  }
+
+  first = patch_for(layer, route, length_km, 0)
+  Limit { mhz, weakest_hop, first_ray: Ray { height_km: first.height_km, length_km } }
+}
+
+// The most that any count up to `max_hops` carries, or none if each is too long or too low.
+pub fn highest_limit_mhz(
+  layer: Layer,
+  min_takeoff: MinTakeoff,
+  route: Route,
+  distance_km: F64,
+  max_hops: Hops,
+) -> LimitMhz? {
+  claim if result is some(highest) {
+    any hops in 1..=max_hops {
+      path_limit(layer, route, distance_km, hops) is some(limit)
+        and not limit.first_ray.is_too_low(min_takeoff)
+        and identical(limit.mhz, highest)
+    }
+  }
+
+  claim every frequency_mhz: F64 {
+    every hops in 1..=max_hops {
+      signal = Signal { frequency_mhz, layer, min_takeoff }
+      if signal.lands(route, distance_km, hops) returns does_land {
+        if does_land { result is some(highest) and frequency_mhz <= highest }
+      }
+    }
+  }
+
+  var highest_mhz: LimitMhz? = none
+  for hops in 1..=max_hops {
+    limit = path_limit(layer, route, distance_km, hops) else continue
+    if limit.first_ray.is_too_low(min_takeoff) { continue }
+    if not (highest_mhz is some(highest) and limit.mhz <= highest) { highest_mhz = limit.mhz }
+  }
+
+  highest_mhz
+}
+
+// Some count lands at just the frequencies up to the highest limit.
+pub proof fn lands_up_to_the_highest_limit(
+  signal: Signal,
+  route: Route,
+  distance_km: F64,
+  max_hops: Hops,
+) {
+  claim if signal.fewest_hops(route, distance_km, max_hops) returns fewest
+      and highest_limit_mhz(
+        signal.layer, signal.min_takeoff, route, distance_km, max_hops,
+      ) returns highest {
+    (fewest is not none) == (highest is some(mhz) and signal.frequency_mhz <= mhz)
+  }
+
+  prove every hops in 1..=max_hops {
+    if path_limit(signal.layer, route, distance_km, hops) returns path {
+      if signal.lands(route, distance_km, hops) returns does_land {
+        does_land
+          == (path is some(limit)
+            and signal.frequency_mhz <= limit.mhz
+            and not limit.first_ray.is_too_low(signal.min_takeoff))
+      }
+    }
+  }
+}
