@@ -38,61 +38,69 @@ pub fn path_limit(layer: Layer, route: Route, distance_km: F64, hops: Hops) -> L
   Limit { mhz, weakest_hop, first_ray: Ray { height_km: first.height_km, length_km } }
 }
 
-// The most that any count up to `max_hops` carries, or none if each is too long or too low.
-pub fn highest_limit_mhz(
-  layer: Layer,
-  min_takeoff: MinTakeoff,
-  route: Route,
-  distance_km: F64,
-  max_hops: Hops,
-) -> LimitMhz? {
-  claim if result is some(highest) {
+pub data Limits {
+  by_count: List<Limit?>,  // from one hop up, with none for a count that's too long
+  highest_mhz: LimitMhz?,  // the most that any carries, or none if each is too long or too low
+}
+
+// The limits of the counts up to `max_hops`. They don't depend on the signal's own frequency.
+pub fn of_each_count(signal: Signal, route: Route, distance_km: F64, max_hops: Hops) -> Limits {
+  claim result.by_count.size == max_hops
+  claim every i, limit in result.by_count {
+    identical(limit, path_limit(signal.layer, route, distance_km, i + 1))
+  }
+
+  claim if result.highest_mhz is some(highest) {
     any hops in 1..=max_hops {
-      path_limit(layer, route, distance_km, hops) is some(limit)
-        and not limit.first_ray.is_too_low(min_takeoff)
+      path_limit(signal.layer, route, distance_km, hops) is some(limit)
+        and not limit.first_ray.is_too_low(signal.min_takeoff)
         and identical(limit.mhz, highest)
     }
   }
 
   claim every frequency_mhz: F64 {
     every hops in 1..=max_hops {
-      signal = Signal { frequency_mhz, layer, min_takeoff }
-      if signal.lands(route, distance_km, hops) returns does_land {
-        if does_land { result is some(highest) and frequency_mhz <= highest }
+      retuned = Signal { ..signal, frequency_mhz }
+      if retuned.lands(route, distance_km, hops) returns does_land {
+        if does_land {
+          result.highest_mhz is some(highest) and frequency_mhz <= highest
+        }
       }
     }
   }
 
-  var highest_mhz: LimitMhz? = none
+  var by_count = List<Limit?>(), highest_mhz: LimitMhz? = none
   for hops in 1..=max_hops {
-    limit = path_limit(layer, route, distance_km, hops) else continue
-    if limit.first_ray.is_too_low(min_takeoff) { continue }
+    path = path_limit(signal.layer, route, distance_km, hops)
+    by_count.push(path)
+    limit = path else continue
+    if limit.first_ray.is_too_low(signal.min_takeoff) { continue }
     if not (highest_mhz is some(highest) and limit.mhz <= highest) { highest_mhz = limit.mhz }
   }
 
-  highest_mhz
+  Limits { by_count, highest_mhz }
 }
 
 // Some count lands at just the frequencies up to the highest limit.
 pub proof fn lands_up_to_the_highest_limit(
   signal: Signal,
+  frequency_mhz: F64,
   route: Route,
   distance_km: F64,
   max_hops: Hops,
 ) {
-  claim if signal.fewest_hops(route, distance_km, max_hops) returns fewest
-      and highest_limit_mhz(
-        signal.layer, signal.min_takeoff, route, distance_km, max_hops,
-      ) returns highest {
-    (fewest is not none) == (highest is some(mhz) and signal.frequency_mhz <= mhz)
+  spec retuned = Signal { ..signal, frequency_mhz }
+  claim if retuned.fewest_hops(route, distance_km, max_hops) returns fewest
+      and of_each_count(signal, route, distance_km, max_hops) returns limits {
+    (fewest is not none) == (limits.highest_mhz is some(mhz) and frequency_mhz <= mhz)
   }
 
   prove every hops in 1..=max_hops {
     if path_limit(signal.layer, route, distance_km, hops) returns path {
-      if signal.lands(route, distance_km, hops) returns does_land {
+      if retuned.lands(route, distance_km, hops) returns does_land {
         does_land
           == (path is some(limit)
-            and signal.frequency_mhz <= limit.mhz
+            and frequency_mhz <= limit.mhz
             and not limit.first_ray.is_too_low(signal.min_takeoff))
       }
     }

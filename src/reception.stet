@@ -1,10 +1,8 @@
 // What one exact spot hears. Nothing here depends on the map.
 import ./coverage { BearingCount }
 import ./dial { Step }
-import ./earth { Polar, Site }
-import ./hop { MinTakeoff }
-import ./layer { Layer }
-import ./limit { Limit, highest_limit_mhz, lands_up_to_the_highest_limit, path_limit }
+import ./earth { Polar }
+import ./limit { Limit }
 import ./setup { Setup }
 import ./signal { Hops, Signal }
 
@@ -26,51 +24,39 @@ pub fn at(setup: Setup, place: Polar) -> Reception {
   if is_skipped { :skip } else { :unreachable }
 }
 
-// The limit of each count of hops, from one up. It's none for a count that's too long.
-pub fn limits(layer: Layer, transmitter: Site, max_hops: Hops, place: Polar) -> List<Limit?> {
-  route = transmitter.route(place.bearing)
-  List.filled_by(max_hops, i => path_limit(layer, route, place.distance_km, i + 1))
+// What a spot could hear, if the transmitter changed its frequency.
+pub data Prospects {
+  limits: List<Limit?>,   // from one hop up, with none for a count that's too long
+  highest_usable: Step?,  // none if every count is too long or too low
 }
 
-// Returns none if every count is too long or too low.
-pub fn highest_usable(
-  layer: Layer,
-  min_takeoff: MinTakeoff,
-  transmitter: Site,
-  max_hops: Hops,
-  place: Polar,
-) -> Step? {
-  route = transmitter.route(place.bearing)
-  dial.round_down(try highest_limit_mhz(layer, min_takeoff, route, place.distance_km, max_hops))
+pub fn prospects(setup: Setup, place: Polar) -> Prospects {
+  route = setup.transmitter.route(place.bearing)
+  limits = limit.of_each_count(setup.signal, route, place.distance_km, setup.max_hops)
+  highest_usable = limits.highest_mhz.map(mhz => dial.round_down(mhz))
+  Prospects { limits: limits.by_count, highest_usable }
 }
 
 // A run at the highest usable frequency, as it's printed, is heard, and one at the next step isn't.
-pub proof fn the_highest_usable_frequency_is_exact(
-  signal: Signal,
-  transmitter: Site,
-  max_hops: Hops,
-  place: Polar,
-) {
-  claim if at(Setup { signal, transmitter, max_hops }, place) returns reception
-      and highest_usable(
-        signal.layer, signal.min_takeoff, transmitter, max_hops, place,
-      ) returns highest {
+pub proof fn the_highest_usable_frequency_is_exact(setup: Setup, place: Polar, frequency_mhz: F64) {
+  spec rerun = Setup { ..setup, signal: Signal { ..setup.signal, frequency_mhz } }
+  claim if at(rerun, place) returns reception and prospects(setup, place) returns found {
     is_heard = reception is :heard(_)
-    match highest {
+    match found.highest_usable {
       some(step) => {
-        is_at_step =
-          step.hundredths.value() != 0 and step.printed().to_float() == signal.frequency_mhz
-        is_at_next = step.next().printed().to_float() == signal.frequency_mhz
+        is_at_step = step.hundredths.value() != 0 and step.printed().to_float() == frequency_mhz
+        is_at_next = step.next().printed().to_float() == frequency_mhz
         (if is_at_step { is_heard }) and (if is_at_next { not is_heard })
       }
       none => not is_heard
     }
   }
 
-  lands_up_to_the_highest_limit(
-    signal,
-    transmitter.route(place.bearing),
+  limit.lands_up_to_the_highest_limit(
+    setup.signal,
+    frequency_mhz,
+    setup.transmitter.route(place.bearing),
     place.distance_km,
-    max_hops,
+    setup.max_hops,
   )
 }

@@ -1,4 +1,4 @@
-import ./helpers { SideUpTo8, berlin, from_berlin, signal_at }
+import ./helpers { SideUpTo8, from_berlin, signal_at }
 import ./palette
 import ./view { Range, View }
 
@@ -26,7 +26,8 @@ test "the highest usable frequency leaves out the counts that are too low" {
   // At this distance, one hop leaves at 4.2 degrees, two at 17.9 and three at 28.1.
   place = Polar { bearing: 90.0, distance_km: 3002.26 }
   (min_takeoff, expected) = each((4.0, "22.96"), (5.0, "16.76"), (18.0, "12.99"), (29.0, "none"))
-  highest = highest_usable(Layer(7.0, 300.0, 0.0, 0), min_takeoff, berlin(), 3, place)
+  highest =
+    prospects(from_berlin(signal_at(14.0, min_takeoff: min_takeoff), 3), place).highest_usable
   expect (highest.map(step => step.printed()) else "none") == expected
 }
 

@@ -108,17 +108,17 @@ fn describe_limit(path: Limit?, min_takeoff: MinTakeoff) -> Text {
 
 // The lines that say what a place hears, and what it could.
 fn describe_paths(setup: Setup, place: Polar) -> Text {
-  Setup { signal, transmitter, max_hops } = setup
-  usable = reception.highest_usable(signal.layer, signal.min_takeoff, transmitter, max_hops, place)
-  highest = match usable {
+  prospects = reception.prospects(setup, place)
+  highest = match prospects.highest_usable {
     some(step) => "{step.printed()} MHz"
     none => "none"
   }
 
   var text = "  {describe_reception(reception.at(setup, place))}\n"
   text.add("  Highest usable frequency: {highest}\n")
-  for i, limit in reception.limits(signal.layer, transmitter, max_hops, place) {
-    text.add("  {(i + 1).with_noun("hop", "hops")}: {describe_limit(limit, signal.min_takeoff)}\n")
+  for i, limit in prospects.limits {
+    count = (i + 1).with_noun("hop", "hops")
+    text.add("  {count}: {describe_limit(limit, setup.signal.min_takeoff)}\n")
   }
 
   text
