@@ -1,7 +1,7 @@
-// The skipmap command. This is the only module that reads or writes anything.
+// The skipmap command.
 import cli
-import io
 import ./coverage
+import ./delivery { deliver }
 import ./earth { Latitude, Longitude, Site }
 import ./grid
 import ./hop { MinTakeoff }
@@ -82,19 +82,13 @@ claim before deliver(out, image, text) {
   }
 }
 
-// No message ever follows the image, even when the run fails.
-claim before Log.line(_) {
-  not io.save_or_print called
-    or last is_stderr_empty returned true
-    or any cli.read<Options>(_, _, _, _, _) returned options {
-      cannot_spoil_image(stderr_path(), options.out.path())
-    }
-}
-
+// The rules about the file and the streams are deliver's claims. They hold for the whole run, since
+// it's called once, nothing is logged after it, and only the command line's reader writes besides.
+claim before Log.line(_) { not deliver returned _ }
 claim never uses Log except [Log.line, Stderr.write]
 claim never uses files except [deliver]
 claim never uses Stdout except [deliver, cli.read, cli.report]
-claim never uses Stderr except [deliver, cli.report, io.report]
+claim never uses Stderr except [deliver, cli.report]
 
 // These repeat what main does on purpose, so that a slip in main can't change them too.
 spec fn Options.asked_signal(self) -> Signal {
@@ -149,78 +143,9 @@ fn Options.map_file(self, setup: Setup, view: View) -> List<u8> {
   image.encode()
 }
 
-// A claim can't write out a path, so these name them.
-fn stdout_path() -> Path { "/dev/stdout" }
-fn stderr_path() -> Path { "/dev/stderr" }
-fn null_path() -> Path { "/dev/null" }
-
-// Whether the run has found that a write to this stream can't end up in the image.
-spec fn cannot_spoil_image(stream: Path, out: Path) -> Bool {
-  io.is_same_file(out, stream) returned false or io.is_same_file(out, null_path()) returned true
-}
-
-// Unlike io.print_error, this fails if any of the text is lost.
-fn write_stderr(text: Str) {
-  if Stderr.write(text) is :failed(reason) { fail io.Error { path: "standard error", reason } }
-}
-
-// A pipe has no size, so only a file can be known to hold no part of an image.
-fn is_stderr_empty() -> Bool {
-  found = io.stat(stderr_path()) catch _ { return false }
-  found is some(stat) and stat.kind is :file and stat.size == 0
-}
-
-// A failure that gets no message, since that would follow the image on standard error.
-type SilentFailure {}
-
-// Saves the image, and prints the text. Nothing may follow an image's pixels.
-fn deliver(out: Path, image: [u8], text: Str) {
-  claim never uses files except [io.is_same_file, io.stat, io.save_or_print]
-  claim before io.save_or_print(path, _) { path == out and not io.save_or_print called }
-  claim if succeeds { io.save_or_print returned _ }
-
-  // The text never ends up in the image.
-  claim never uses Stdout except [io.save_or_print, io.write_stdout]
-  claim never uses Stderr except [io.save_or_print, Stderr.write]
-  claim before io.write_stdout(printed) {
-    printed == text.bytes and cannot_spoil_image(stdout_path(), out)
-  }
-
-  claim before Stderr.write(printed) {
-    printed == text.bytes and cannot_spoil_image(stderr_path(), out)
-  }
-
-  // It only succeeds once a stream has taken all of the text, unless both streams are the image.
-  claim if succeeds {
-    io.write_stdout(text.bytes) returned _
-      or Stderr.write(text.bytes) returned :done
-      or (io.is_same_file(out, stdout_path()) returned true
-        and io.is_same_file(out, stderr_path()) returned true
-        and io.is_same_file(out, null_path()) returned false)
-  }
-
-  is_stdout_free = not io.is_same_file(out, stdout_path())
-  is_stderr_free = not io.is_same_file(out, stderr_path())
-  {
-    io.save_or_print(out, add => add(image))
-    if is_stdout_free {
-      io.write_stdout(text)
-    } else if is_stderr_free {
-      write_stderr(text)
-    } else if io.is_same_file(out, null_path()) {
-      // A closed stream passes for /dev/null, and only a write tells them apart.
-      io.write_stdout(text)
-      write_stderr(text)
-    }
-  } catch e {
-    if is_stderr_free or is_stderr_empty() { fail e }
-    fail SilentFailure {}
-  }
-}
-
 fn main() -> u8 {
   claim deliver.calls.size <= 1
-  claim if result == 0 { deliver returned _ }
+  claim if result == 0 { deliver returned 0 }
 
   options = cli.read<Options>("skipmap") catch e { return cli.report(e) }
   signal = Signal {
@@ -241,12 +166,5 @@ fn main() -> u8 {
   )
   blocks = report.receiver_blocks(setup, view, options.receivers)
   text = "{report.skip_table(setup)}\n{legend}{blocks}"
-  deliver(options.out.path(), image, text) catch e {
-    return match e {
-      io.Error(reason) => io.report(1, "skipmap: {reason}")
-      SilentFailure(_) => 1
-    }
-  }
-
-  0
+  deliver(options.out.path(), image, text)
 }
