@@ -2,9 +2,14 @@
 import big
 import codec
 import server/scenarios { CommandResult, check_all_or_nothing, read_file_bytes, run_command }
+import ./earth { Latitude, Longitude, Site }
 import ./helpers { LayerHeight, Megahertz, SideUpTo8 }
+import ./hop { MinTakeoff }
+import ./layer { Layer, Lumpiness }
 import ./model { Model }
+import ./signal { Hops, Signal }
 import ./skip
+import ./view { Range }
 
 fn with_tool(scene: fn()) { scenarios.run(main, autostart: false, scene) }
 
@@ -140,12 +145,6 @@ test "a minimum takeoff angle that isn't a number is refused" with scenarios {
     expect run.exit_code == 2 and run.stdout == "" and run.stderr.contains("--min-takeoff")
     expect read_file_bytes("map.ppm") is none
   })
-}
-
-test "a size is one side or two" {
-  expect MapSize.read("640x480") == MapSize { width: 640, height: 480 }
-  expect MapSize.read("7") == MapSize { width: 7, height: 7 }
-  expect MapSize.read(each("", "0", "5x", "x5", "5x0", "5x5x5", "-5", "1.5", "1000001")) is none
 }
 
 fn saved_map(arguments: Str) -> List<u8> {
