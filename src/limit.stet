@@ -2,7 +2,7 @@
 import ./earth { Route }
 import ./hop { MinTakeoff, Ray }
 import ./layer { Layer }
-import ./signal { Hops, Signal, patch_for }
+import ./signal { Hops, Signal, first_ray, patch_for }
 
 // No frequency is above or below a NaN, so it couldn't be a limit.
 pub type LimitMhz = F64 where not it.is_nan()
@@ -25,6 +25,17 @@ pub fn path_limit(layer: Layer, route: Route, distance_km: F64, hops: Hops) -> L
   length_km = distance_km / F64(hops)
   var mhz = F64.infinity(), weakest_hop: Hops = 1
   for index in 0..hops {
+    // The hops so far all work at just the frequencies up to `mhz`.
+    invariant every frequency_mhz: F64 {
+      if index > 0 {
+        (frequency_mhz <= mhz) == every done in 0..index {
+          hop.is_usable(frequency_mhz, patch_for(layer, route, length_km, done), length_km)
+        }
+      }
+    }
+
+    invariant if index == 0 { mhz == F64.infinity() }
+
     patch = patch_for(layer, route, length_km, index)
     if Ray { height_km: patch.height_km, length_km }.is_too_long() { return none }
     carried_mhz: LimitMhz = hop.highest_mhz(patch, length_km)
@@ -34,8 +45,7 @@ pub fn path_limit(layer: Layer, route: Route, distance_km: F64, hops: Hops) -> L
     }
   }
 
-  first = patch_for(layer, route, length_km, 0)
-  Limit { mhz, weakest_hop, first_ray: Ray { height_km: first.height_km, length_km } }
+  Limit { mhz, weakest_hop, first_ray: first_ray(layer, route, distance_km, hops) }
 }
 
 pub data Limits {

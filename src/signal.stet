@@ -14,7 +14,13 @@ pub fn patch_for(layer: Layer, route: Route, length_km: F64, index: Int) -> Patc
   layer.above(route.place_at((F64(index) + 0.5) * length_km))
 }
 
-// Whether the layer returns that hop. Only the first one has to leave from the antenna.
+// The ray that leaves the antenna, on a path of this many equal hops.
+pub fn first_ray(layer: Layer, route: Route, distance_km: F64, hops: Hops) -> Ray {
+  length_km = distance_km / F64(hops)
+  Ray { height_km: patch_for(layer, route, length_km, 0).height_km, length_km }
+}
+
+// Whether the layer returns hop number `index`. Only the first one has to leave from the antenna.
 fn Signal.makes_hop(self, route: Route, length_km: F64, index: Int) -> Bool {
   // The minimum doesn't apply to later hops, and one of 0 refuses nothing.
   claim if index != 0 or @min_takeoff == 0.0 {
@@ -28,13 +34,22 @@ fn Signal.makes_hop(self, route: Route, length_km: F64, index: Int) -> Bool {
 
 // Whether the signal covers the distance in exactly this many equal hops.
 pub fn Signal.lands(self, route: Route, distance_km: F64, hops: Hops) -> Bool {
-  claim result == every index in 0..hops { @makes_hop(route, distance_km / F64(hops), index) }
+  spec hop_km = distance_km / F64(hops)
+  claim result == every index in 0..hops { @makes_hop(route, hop_km, index) }
+
+  // The same, with the antenna's part and the layer's apart, which is how a path's limit sees it.
+  spec is_launched = not first_ray(@layer, route, distance_km, hops).is_too_low(@min_takeoff)
+  claim result
+    == (is_launched and every index in 0..hops {
+      hop.is_usable(@frequency_mhz, patch_for(@layer, route, hop_km, index), hop_km)
+    })
 
   length_km = distance_km / F64(hops)
   for index in 0..hops {
     if not @makes_hop(route, length_km, index) { return false }
   }
 
+  prove @makes_hop(route, length_km, 0)
   true
 }
 
