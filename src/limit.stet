@@ -104,15 +104,4 @@ pub proof fn lands_up_to_the_highest_limit(
       and of_each_count(signal, route, distance_km, max_hops) returns limits {
     (fewest is not none) == (limits.highest_mhz is some(mhz) and frequency_mhz <= mhz)
   }
-
-  prove every hops in 1..=max_hops {
-    if path_limit(signal.layer, route, distance_km, hops) returns path {
-      if retuned.lands(route, distance_km, hops) returns does_land {
-        does_land
-          == (path is some(limit)
-            and frequency_mhz <= limit.mhz
-            and not limit.first_ray.is_too_low(signal.min_takeoff))
-      }
-    }
-  }
 }

@@ -87,10 +87,6 @@ pub proof fn no_place_is_reached_below_the_minimum(
   claim if signal.fewest_hops(route, distance_km, max_hops) is some(hops) {
     not (first_takeoff_degrees(signal.layer, route, distance_km, hops) < signal.min_takeoff)
   }
-
-  if signal.fewest_hops(route, distance_km, max_hops) is some(hops) {
-    prove signal.makes_hop(route, distance_km / F64(hops), 0)
-  }
 }
 
 pub proof fn raising_the_minimum_never_helps(
