@@ -45,18 +45,26 @@ fn Model.layer_at(self, bearing: F64, distance_km: F64) -> (F64, F64) {
   (@critical_mhz * (1.0 + @lumpiness * critical), @height_km * (1.0 + @lumpiness * height / 2.0))
 }
 
-fn Model.lands(self, bearing: F64, distance_km: F64, hops: Int) -> Bool {
-  length_km = distance_km / F64(hops)
-  half_arc = length_km / 2.0 / radius_km
-  for index in 0..hops {
-    (critical_mhz, height_km) = @layer_at(bearing, F64(index) * length_km + length_km / 2.0)
+// The takeoff angle is negative if the hop is too long.
+data TracedRay { highest_mhz: F64, takeoff_degrees: F64 }
 
-    // The ray leaves (0, R), and the layer's vertical is (sin, cos) of half the hop's arc.
-    x = (radius_km + height_km) * half_arc.sin()
-    y = (radius_km + height_km) * half_arc.cos() - radius_km
-    steepness = (x * half_arc.sin() + y * half_arc.cos()) / x.hypot(y)
-    if y < 0.0 or @frequency_mhz * steepness > critical_mhz { return false }
-    if index == 0 and y.atan2(x).to_degrees() < @min_takeoff { return false }
+// Traces hop number `index`, from 0, when each hop is `length_km` long.
+fn Model.trace_ray(self, bearing: F64, length_km: F64, index: Int) -> TracedRay {
+  (critical_mhz, height_km) = @layer_at(bearing, F64(index) * length_km + length_km / 2.0)
+
+  // The ray leaves (0, R), and the layer's vertical is (sin, cos) of half the hop's arc.
+  half_arc = length_km / 2.0 / radius_km
+  x = (radius_km + height_km) * half_arc.sin()
+  y = (radius_km + height_km) * half_arc.cos() - radius_km
+  steepness = (x * half_arc.sin() + y * half_arc.cos()) / x.hypot(y)
+  TracedRay { highest_mhz: critical_mhz / steepness, takeoff_degrees: y.atan2(x).to_degrees() }
+}
+
+fn Model.lands(self, bearing: F64, distance_km: F64, hops: Int) -> Bool {
+  for index in 0..hops {
+    ray = @trace_ray(bearing, distance_km / F64(hops), index)
+    if ray.takeoff_degrees < 0.0 or @frequency_mhz > ray.highest_mhz { return false }
+    if index == 0 and ray.takeoff_degrees < @min_takeoff { return false }
   }
 
   true
@@ -80,7 +88,7 @@ pub fn Model.skip_km(self, bearing: F64) -> Int? {
     if @lands(bearing, F64(km), 1) { return km }
 
     // The lowest ray can cut a landing short, so the kilometer that it's in is tried every 10 cm.
-    is_above = @rays(bearing, F64(km), 1)[0].1 >= @min_takeoff
+    is_above = @trace_ray(bearing, F64(km), 0).takeoff_degrees >= @min_takeoff
     if is_above != was_above {
       for step in 1..10_000 {
         if @lands(bearing, F64(km) - F64(step) / 10_000.0, 1) { return km }
@@ -133,19 +141,6 @@ pub fn Model.is_marked(self, receivers: [(F64, F64)], column: Int, row: Int) -> 
   not steps_away.has(0) and (steps_away.has(4) or steps_away.has(5))
 }
 
-// Returns each hop's highest frequency and takeoff angle, which is negative if it's too long.
-fn Model.rays(self, bearing: F64, distance_km: F64, hops: Int) -> List<(F64, F64)> {
-  length_km = distance_km / F64(hops)
-  half_arc = length_km / 2.0 / radius_km
-  List.filled_by(hops, index => {
-    (critical_mhz, height_km) = @layer_at(bearing, F64(index) * length_km + length_km / 2.0)
-    x = (radius_km + height_km) * half_arc.sin()
-    y = (radius_km + height_km) * half_arc.cos() - radius_km
-    mhz = critical_mhz * x.hypot(y) / (x * half_arc.sin() + y * half_arc.cos())
-    (mhz, y.atan2(x).to_degrees())
-  })
-}
-
 fn counted(hops: Int) -> Text {
   if hops == 1 { "1 hop" } else { "{hops} hops" }
 }
@@ -164,18 +159,18 @@ pub fn Model.block(self, latitude: F64, longitude: F64) -> Text {
 
   var lines = "", figures = List<F64>()
   for hops in 1..=@max_hops {
-    rays = @rays(bearing, distance_km, hops)
-    if rays.any(ray => ray.1 < 0.0) {
+    rays = List.filled_by(hops, index => @trace_ray(bearing, distance_km / F64(hops), index))
+    if rays.any(ray => ray.takeoff_degrees < 0.0) {
       lines.add("  {counted(hops)}: too long\n")
       continue
     }
 
-    weakest = rays.find_min_by(ray => ray.0) else panic("there's a hop")
-    mhz = (100.0 * rays[weakest].0).floor() / 100.0
-    is_too_low = rays[0].1 < @min_takeoff
+    weakest = rays.find_min_by(ray => ray.highest_mhz) else panic("there's a hop")
+    mhz = (100.0 * rays[weakest].highest_mhz).floor() / 100.0
+    is_too_low = rays[0].takeoff_degrees < @min_takeoff
     if not is_too_low { figures.push(mhz) }
     lines.add("  {counted(hops)}: up to {mhz.to_fixed(2)} MHz, ")
-    lines.add("takeoff {rays[0].1.to_fixed(1)} degrees, limited by hop {weakest + 1}")
+    lines.add("takeoff {rays[0].takeoff_degrees.to_fixed(1)} degrees, limited by hop {weakest + 1}")
     lines.add(if is_too_low { " (too low)\n" } else { "\n" })
   }
 
