@@ -1,6 +1,5 @@
 // These tests run the real main on a simulated machine.
 import big
-import codec
 import server/scenarios { CommandResult, check_all_or_nothing, read_file_bytes, run_command }
 import ./earth { Latitude, Longitude, Site }
 import ./helpers { LayerHeight, Megahertz, SideUpTo8 }
@@ -9,9 +8,8 @@ import ./layer { Layer, Lumpiness }
 import ./model { Model }
 import ./signal { Hops, Signal }
 import ./skip
+import ./tool { read_pixels, saved_map, saved_pixels, with_markers, with_tool }
 import ./view { Range }
-
-fn with_tool(scene: fn()) { scenarios.run(main, autostart: false, scene) }
 
 // The part of the output that gives each bearing's skip distance.
 fn skip_column(arguments: Str) -> List<Text> {
@@ -87,11 +85,8 @@ test "the default layer and seed still give the same picture" with scenarios {
     ("000000", "#"),
   ])
   with_tool(() => {
-    file = saved_map("--lat 52.5 --lon 13.4 -f 18.1 --size 30x16")
-    rows = file["P6\n30 16\n255\n".size..].chunks(3 * 30).map(row => {
-      row.chunks(3).map(rgb => marks.get(codec.hex(rgb)) else "?").join("")
-    })
-
+    pixels = saved_pixels("--lat 52.5 --lon 13.4 -f 18.1", 30, 16)
+    rows = pixels.chunks(30).map(row => row.map(color => marks.get(color) else "?").join(""))
     expect rows.join("\n") == expected
   })
 }
@@ -147,11 +142,6 @@ test "a minimum takeoff angle that isn't a number is refused" with scenarios {
   })
 }
 
-fn saved_map(arguments: Str) -> List<u8> {
-  expect run_command("{arguments} -o map.ppm").exit_code == 0
-  read_file_bytes("map.ppm") else panic("the map wasn't saved")
-}
-
 test "the file is its header and then three bytes for each pixel" with scenarios {
   // The pixels are 2,000 km apart.
   red: [u8; 3] = [190, 50, 55]
@@ -205,13 +195,10 @@ fn read_run(model: Model) -> Reading {
   expect run.exit_code == 0 and run.stderr == ""
   lines = run.stdout.lines()
   legend = Map.of(lines[11..], line => ("{line[20..26]}", "{line[..18].trim()}"))
-
-  file = read_file_bytes("map.ppm") else panic("the map wasn't saved")
-  header = "P6\n{model.width} {model.height}\n255\n"
-  expect file.starts_with(header) and file.size == header.size + 3 * model.width * model.height
   Reading {
     skips_km: lines[1..9].map(line => line[9..].trim().cut(' ').0.to_int()),
-    meanings: file[header.size..].chunks(3).map(rgb => legend.get(codec.hex(rgb)) else "unlisted"),
+    meanings: read_pixels("map.ppm", model.width, model.height)
+      .map(color => legend.get(color) else "unlisted"),
   }
 }
 
@@ -427,7 +414,8 @@ test "a receiver hears its highest usable frequency, and not 0.01 MHz more" (
   with_tool(() => expect_highest_is_exact("{places} --lumpiness {lumpiness} --seed {seed} {paths}"))
 }
 
-test "that holds when the count that carries the most is too low, or all are" with scenarios {
+test "the highest usable frequency is exact if the best count is too low, or all are"
+    with scenarios {
   (minimum, highest) = each((5, "23.72"), (10, "18.27"), (15, "none"))
   arguments = "--lat 52.5 --lon 13.4 --to OM89 --min-takeoff {minimum}"
   with_tool(() => {
@@ -436,7 +424,8 @@ test "that holds when the count that carries the most is too low, or all are" wi
   })
 }
 
-test "that holds right on a step, and under extreme layers" with scenarios {
+test "the highest usable frequency is exact right on a step, and under extreme layers"
+    with scenarios {
   set_time_limit(120s)
   layer_options = each(
     "--critical 4.35 --lumpiness 0",
@@ -456,15 +445,11 @@ test "that holds right on a step, and under extreme layers" with scenarios {
 
 test "markers go over the grid, and nothing else in the image changes" with scenarios {
   // The pixels are 500 km apart. The last receiver is one pixel off the map, so it has no marker.
-  options = "--lat 0 --lon 0 -f 14 --size 21x1 --range 250 --grid"
+  options = "--lat 0 --lon 0 -f 14 --range 250 --grid"
   with_tool(() => {
-    var expected = saved_map(options)
-    for column in [3, 4, 9, 12, 17, 18] {
-      at = "P6\n21 1\n255\n".size + 3 * column
-      for i, byte in [u8(255), 100, 0] { expected[at + i] = byte }
-    }
-
-    expect saved_map("{options} --to 0,-9 --to 0,13.5 --to 0,49.5") == expected
+    plain = saved_pixels(options, 21, 1)
+    expected = with_markers(plain, column => column is 3 | 4 | 9 | 12 | 17 | 18)
+    expect saved_pixels("{options} --to 0,-9 --to 0,13.5 --to 0,49.5", 21, 1) == expected
   })
 }
 
@@ -485,15 +470,12 @@ fn expect_receivers_agree(model: Model, receivers: [(F64, F64)]) {
     expected_text.add("\n{model.block(latitude, longitude)}")
   }
 
-  var expected_file = read_file_bytes("plain.ppm") else panic("the map wasn't saved")
-  start = expected_file.size - 3 * model.width * model.height
-  for i in 0..model.width * model.height {
-    if not model.is_marked(receivers, i % model.width, i / model.width) { continue }
-    for channel, byte in [u8(255), 100, 0] { expected_file[start + 3 * i + channel] = byte }
-  }
+  expected_pixels = with_markers(read_pixels("plain.ppm", model.width, model.height), i => {
+    model.is_marked(receivers, i % model.width, i / model.width)
+  })
 
   expect run_command("{arguments} -o map.ppm") == CommandResult { stdout: expected_text }
-  expect read_file_bytes("map.ppm") == expected_file
+  expect read_pixels("map.ppm", model.width, model.height) == expected_pixels
 }
 
 test "receivers all over the globe agree with the model" with scenarios {
