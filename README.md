@@ -1,16 +1,20 @@
 # skipmap
 
-Shows how a patchy ionosphere changes where a shortwave signal can be heard. It builds a lumpy
-synthetic F2 layer, saves a PPM map that's colored by hop count, and prints the skip distance along
-eight bearings. It can also say whether a given station hears you, and up to what frequency. It's for
-teaching, and isn't a forecast: there's no absorption, ground wave, E layer, or day and night.
+skipmap shows radio amateurs and their instructors how a patchy ionosphere changes where a shortwave
+signal can be heard. You give it a transmitter's position and frequency. It makes up a lumpy F2
+layer, which is the part of the ionosphere that reflects the signal, and saves a map of how many hops
+the signal takes to each place. It also prints the skip distance, which is how far away the signal
+first comes down, and it can say whether a given station hears you.
 
-## Running it
+It's for teaching, and isn't a forecast. It has no absorption, ground wave, E layer, or day and night.
+
+## Making a map
+From this folder, build the program, and then map a transmitter in Berlin on 18.1 MHz.
 
     stet build
     tmp/main --lat 52.5 --lon 13.4 -f 18.1 --grid -o berlin.ppm
 
-That prints this table, and then the map's scale and legend.
+That saves the map as berlin.ppm, an image in the PPM format, and prints this text.
 
     Bearing  Skip distance
     N  000   1806 km
@@ -22,17 +26,43 @@ That prints this table, and then the map's scale and legend.
     W  270   1968 km
     NW 315   1835 km
 
-The table can miss a landing that's narrower than a kilometer, if your frequency is within 0.001% of
-the most that a patch of the layer returns. It then gives a later landing, or says that the signal
-never comes down. In one case at 11.74 MHz, that took a frequency within 2 Hz. A receiver is judged
-at its exact spot, so where the two disagree, its `Heard by` is the one to trust.
+    The transmitter is at the center, north is up, and the nearest edge is 10000 km away.
+    1 hop              #fad750 yellow
+    2 hops             #78c864 green
+    3 hops             #28a0a0 teal
+    4 hops             #3c6ec8 blue
+    skip zone          #be3237 red
+    unreachable        #2a2f3e dark gray
+    grid               #ffffff white
+    The rings are 2000 km apart.
 
+### Reading the map
 The transmitter is at the center, north is up, and bearings and distances from the center are true.
-One hop is yellow, two are green, three teal and four blue. The skip zone is red, and other places
-that the signal misses are dark gray. To see the textbook's rings, and then the whole earth:
+A place that hears you has the color of the fewest hops that reach it. The red area is the skip zone,
+which the signal passes over before it first comes down. Other places that it misses are unreachable,
+and are dark gray. If the map reaches past the antipode, that part is black.
+
+The hops of one path are equally long, and each is judged by the layer above its own midpoint. A hop
+works if your frequency is at most the critical frequency there, times the secant of the angle at
+which the ray meets the layer. One that would need a ray below the horizon is too long, and never
+works.
+
+The first of these commands draws the textbook's rings under a smooth layer, and the second draws the
+whole earth.
 
     tmp/main --lat 52.5 --lon 13.4 -f 22 --lumpiness 0 -o rings.ppm
     tmp/main --lat -33.9 --lon 151.2 -f 18.1 --max-hops 8 --range 20016 --seed 7 -o world.ppm
+
+### Reading the table
+The table gives the skip distance along eight bearings, or says that the signal never comes down on
+one.
+
+It can miss a landing that's narrower than a kilometer, if your frequency is within 0.001% of the
+most that a patch of the layer returns. It then gives a later landing, or says that the signal never
+comes down. In one case at 11.74 MHz, that took a frequency within 2 Hz. A receiver (see `--to`
+below) is judged at its exact spot, so where the two disagree, its `Heard by` is the one to trust.
+
+## Options
 
 | Option | Meaning | Default |
 |-|-|-|
@@ -53,12 +83,13 @@ that the signal misses are dark gray. To see the textbook's rings, and then the 
 The default map takes under a second. One of 10,000 by 10,000 pixels and 12 hops takes three minutes
 on four cores, and 600 MB of memory.
 
+## Output and exit codes
 With `-o /dev/stdout`, the text goes to standard error. If both streams are the image, as when you
 add `2>&1`, the text is left out.
 
-It exits with 2 for a bad option, and 1 if any of the image or the text can't be written. It says why
-on standard error, unless the image has gone there. If the image goes to standard output and that's a
-pipe with no reader, it ends quietly with 141, as other commands do.
+The program exits with 2 for a bad option, and 1 if any of the image or the text can't be written.
+It says why on standard error, unless the image has gone there. If the image goes to standard output
+and that's a pipe with no reader, it ends quietly with 141, as other commands do.
 
 ## Does a station hear me?
 Give its place as `51.5,-0.1`, or as a locator of four or six characters in any case, such as `IO91`
@@ -112,12 +143,12 @@ A run takes longer where less is heard. With a high minimum, the default map tak
 seconds, and a receiver up to 6 ms.
 
 ## What's proved
-These hold for all options, in any run that doesn't crash. They take the program's own angles,
-distances, layer and pixel positions as given. Working those out is only tested, and so is turning
-the answers into lines of text.
+`stet prove` shows that these hold for all options, in any run that doesn't crash. They take the
+program's own angles, distances, layer and pixel positions as given. Working those out is only
+tested, and so is turning the answers into lines of text.
 
 Paths
-- A ray's angle of incidence never exceeds the cap.
+- A ray's angle of incidence never exceeds the cap, which is the angle of a ray along the horizon.
 - A hop is usable exactly when it isn't too long, and the frequency is at most the critical frequency
   times that angle's secant.
 - No place hears you by a path that leaves below your minimum takeoff angle. The minimum only refuses
@@ -156,32 +187,44 @@ Output
   after a failure, is only tested.
 
 ## What's only tested
-Some tests run the command, and compare its table, blocks and pixels with a plain model that shares
-only the noise library.
-- That each hop of a path is judged by the secant law, with your frequency, its own length and the
-  layer above its own midpoint on the great circle.
-- The trigonometry: that the cap and the longest hop are a horizon ray's, and that the angles of
-  incidence and takeoff are right. These are compared with rays that are traced as straight lines,
-  and with the textbook's skip distances.
-- Each pixel's bearing and distance, and which pixels the grid's rings and lines cover.
-- That the search for a skip distance goes far enough, and misses a landing between whole kilometers
-  only within the 0.001% given under the table. Also that the traced bearings keep the skip zone's
-  edge within a pixel, or a kilometer if that's more.
-- That each line of the table has its own bearing's skip distance, that the map agrees with it, and
-  that the legend gives the map's colors and scale.
-- Reading a receiver's place, and finding its bearing, distance and pixel, which don't depend on the
-  other receivers.
-- That a block's lines give that receiver's own figures, and that a frequency's steps are printed
-  0.01 MHz apart. Also the takeoff angle, which lines say `(too low)`, the hop that limits a path,
-  and whether a receiver that isn't heard is in the skip zone.
-- That the map and the text are as they were before `--min-takeoff`, without it or with 0.
-- The layer's bounds and means. The example's table and map are pinned, so a change to a default or
+The rest is tried on examples and on generated inputs, by `stet test --scripts`. Some tests run the
+command, and compare its table, blocks and pixels with a plain model that shares only the noise
+library.
+
+Paths
+- Each hop of a path is judged by the secant law, with your frequency, its own length and the layer
+  above its own midpoint on the great circle.
+- The cap and the longest hop are a horizon ray's, and the angles of incidence and takeoff are right.
+  The tests compare them with rays that are traced as straight lines, and with the textbook's skip
+  distances.
+- The search for a skip distance goes far enough. It misses a landing between whole kilometers only
+  within the 0.001% that's given under "Reading the table".
+- The layer stays within its bounds, and keeps its means.
+
+The map and the table
+- Each pixel has the right bearing and distance, and the grid's rings and lines cover the right
+  pixels.
+- The skip zone's edge is within a pixel of where it belongs, or a kilometer if that's more.
+- Each line of the table has its own bearing's skip distance, and the map agrees with it. The legend
+  gives the map's colors and scale.
+- A minimum takeoff angle of 0 gives the same map and text as leaving the option out.
+- The first example's table, and its map without the grid, stay the same, so a change to a default or
   to a seed's pattern is noticed.
-- Reading the options, and that extreme ones don't crash it.
-- That the file holds just the image, or else its old contents if a save fails.
-- The exit codes and messages when a stream is full, closed or unread, or a file can't grow.
+
+Receivers
+- A receiver's place is read correctly. Its bearing, distance and pixel are right, and don't depend
+  on the other receivers.
+- A block gives that receiver's own figures, and its frequencies go in steps of 0.01 MHz.
+- A block has the right takeoff angles, names the hop that limits each path, and says `(too low)` on
+  the right lines. It says correctly whether a receiver that isn't heard is in the skip zone.
+
+Options and output
+- The options are read correctly, and extreme ones don't crash the program.
+- The file holds just the image, or else its old contents if a save fails.
+- The exit codes and messages are right when a stream is full, closed or unread, or a file can't grow.
 
 ## What's checked as it runs
-Each option is checked against its range as it's read. That an image has width times height pixels,
-that the number of traced bearings is a multiple of eight, and that a hop's highest frequency is a
-number, are contracts. A run that broke one would stop without saving anything.
+The program checks each option against its range as it reads it. It also checks that an image has
+width times height pixels, that the number of traced bearings is a multiple of eight, and that a hop's
+highest frequency is a number. A run that failed one of those checks would stop without saving
+anything.
