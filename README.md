@@ -2,11 +2,12 @@
 
 skipmap shows radio amateurs and their instructors how a patchy ionosphere changes where a shortwave
 signal can be heard. You give it a transmitter's position and frequency. It makes up a lumpy F2
-layer, which is the part of the ionosphere that reflects the signal, and saves a map of how many hops
-the signal takes to each place. It also prints the skip distance, which is how far away the signal
-first comes down, and it can say whether a given station hears you.
+layer, which is the part of the ionosphere that reflects the signal, and saves a map of how many
+hops the signal takes to each place. It also prints the skip distance, which is how far away the
+signal first comes down, and it can say whether a given station hears you.
 
-It's for teaching, and isn't a forecast. It has no absorption, ground wave, E layer, or day and night.
+It's for teaching, and isn't a forecast. It has no absorption, ground wave, E layer, or day and
+night.
 
 ## Making a map
 From this folder, build the program, and then map a transmitter in Berlin on 18.1 MHz.
@@ -38,17 +39,17 @@ That saves the map as berlin.ppm, an image in the PPM format, and prints this te
 
 ### Reading the map
 The transmitter is at the center, north is up, and bearings and distances from the center are true.
-A place that hears you has the color of the fewest hops that reach it. The red area is the skip zone,
-which the signal passes over before it first comes down. Other places that it misses are unreachable,
-and are dark gray. If the map reaches past the antipode, that part is black.
+A place that hears you has the color of the fewest hops that reach it. The red area is the skip
+zone, which the signal passes over before it first comes down. Other places that it misses are
+unreachable, and are dark gray. If the map reaches past the antipode, that part is black.
 
 The hops of one path are equally long, and each is judged by the layer above its own midpoint. A hop
 works if your frequency is at most the critical frequency there, times the secant of the angle at
 which the ray meets the layer. One that would need a ray below the horizon is too long, and never
 works.
 
-The first of these commands draws the textbook's rings under a smooth layer, and the second draws the
-whole earth.
+The first of these commands draws the textbook's rings under a smooth layer, and the second draws
+the whole earth.
 
     tmp/main --lat 52.5 --lon 13.4 -f 22 --lumpiness 0 -o rings.ppm
     tmp/main --lat -33.9 --lon 151.2 -f 18.1 --max-hops 8 --range 20016 --seed 7 -o world.ppm
@@ -149,10 +150,10 @@ tested, and so is turning the answers into lines of text.
 
 Paths
 - A ray's angle of incidence never exceeds the cap, which is the angle of a ray along the horizon.
-- A hop is usable exactly when it isn't too long, and the frequency is at most the critical frequency
-  times that angle's secant.
-- No place hears you by a path that leaves below your minimum takeoff angle. The minimum only refuses
-  first hops, and none if it's 0.
+- A hop is usable exactly when it isn't too long, and the frequency is at most the critical
+  frequency times that angle's secant.
+- No place hears you by a path that leaves below your minimum takeoff angle. The minimum only
+  refuses first hops, and none if it's 0.
 - Raising the minimum never makes a place hear you that didn't, or hear you by fewer hops.
 - A single hop lands at each skip distance, or in the kilometer before it. None lands at an earlier
   whole kilometer, as far as the search goes. A path of several hops never comes down sooner than a
@@ -162,8 +163,8 @@ The map
 - Each pixel shows the fewest equal hops that work, up to your maximum. They work if each is usable
   and the first isn't too low. The grid, the markers and the black past the antipode are drawn over
   that.
-- Skip distances are found on a fan of bearings. A pixel that doesn't hear you is in the skip zone if
-  it's nearer than the skip distance on either bearing beside it. Otherwise it's unreachable.
+- Skip distances are found on a fan of bearings. A pixel that doesn't hear you is in the skip zone
+  if it's nearer than the skip distance on either bearing beside it. Otherwise it's unreachable.
 - Each hop count has one color, which nothing else on the map has. Only markers are orange.
 - Each marker is the hollow square described above, and none covers a receiver's own pixel.
 - The grid's ring spacing fits one to five times between the transmitter and the nearest edge.
@@ -172,8 +173,8 @@ Receivers
 - A receiver has the hop count that a pixel centered on it has, on any map.
 - It hears you at its highest usable frequency as that's printed, unless it's 0.00, and not at the
   next step up. If that's `none`, it hears no frequency.
-- Each count of hops works at every frequency up to its limit, and at none above. One that's too long
-  or too low never works.
+- Each count of hops works at every frequency up to its limit, and at none above. One that's too
+  long or too low never works.
 
 Output
 - The image is a header with the width and height that you asked for, and then exactly three bytes
@@ -194,9 +195,9 @@ library.
 Paths
 - Each hop of a path is judged by the secant law, with your frequency, its own length and the layer
   above its own midpoint on the great circle.
-- The cap and the longest hop are a horizon ray's, and the angles of incidence and takeoff are right.
-  The tests compare them with rays that are traced as straight lines, and with the textbook's skip
-  distances.
+- The cap and the longest hop are a horizon ray's, and the angles of incidence and takeoff are
+  right. The tests compare them with rays that are traced as straight lines, and with the textbook's
+  skip distances.
 - The search for a skip distance goes far enough. It misses a landing between whole kilometers only
   within the 0.001% that's given under "Reading the table".
 - The layer stays within its bounds, and keeps its means.
@@ -208,8 +209,8 @@ The map and the table
 - Each line of the table has its own bearing's skip distance, and the map agrees with it. The legend
   gives the map's colors and scale.
 - A minimum takeoff angle of 0 gives the same map and text as leaving the option out.
-- The first example's table, and its map without the grid, stay the same, so a change to a default or
-  to a seed's pattern is noticed.
+- The first example's table, and its map without the grid, stay the same, so a change to a default
+  or to a seed's pattern is noticed.
 
 Receivers
 - A receiver's place is read correctly. Its bearing, distance and pixel are right, and don't depend
@@ -221,10 +222,11 @@ Receivers
 Options and output
 - The options are read correctly, and extreme ones don't crash the program.
 - The file holds just the image, or else its old contents if a save fails.
-- The exit codes and messages are right when a stream is full, closed or unread, or a file can't grow.
+- The exit codes and messages are right when a stream is full, closed or unread, or a file can't
+  grow.
 
 ## What's checked as it runs
 The program checks each option against its range as it reads it. It also checks that an image has
-width times height pixels, that the number of traced bearings is a multiple of eight, and that a hop's
-highest frequency is a number. A run that failed one of those checks would stop without saving
+width times height pixels, that the number of traced bearings is a multiple of eight, and that a
+hop's highest frequency is a number. A run that failed one of those checks would stop without saving
 anything.
